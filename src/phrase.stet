@@ -1,0 +1,98 @@
+// Phrases, and how two of them are spliced.
+import random { Rng }
+import unicode
+
+// A word as a bird hears it, with no capitals and no punctuation around it.
+pub type Word = Text
+
+// `written` has each of the words as it's printed.
+pub type Phrase { pub readonly words: List<Word>, written: List<Text> }
+  where words.size == written.size
+
+pub table Unsayable  | message: Str {
+  blank              | "A phrase needs at least one word."
+  control_characters | "No parrot can pronounce a control character."
+}
+
+pub fn parse(text: Str) -> Phrase {
+  written = unicode.words(without_quotes(unicode.trim(text))).map(token => copy token)
+  if written.is_empty() { fail Unsayable.blank }
+  if written.any(token => token.char_list().any(c => c.is_unsafe_to_print())) {
+    fail Unsayable.control_characters
+  }
+
+  Phrase { words: written.map(token => as_heard(token)), written }
+}
+
+// For the phrases that come with the game.
+pub fn known(text: Str) -> Phrase {
+  parse(text) catch _ { panic("the game's own phrases can be said") }
+}
+
+fn without_quotes(text: Str) -> Str {
+  for (open, close) in [("\"", "\""), ("“", "”")] {
+    inside = text.strip_prefix(open)?.strip_suffix(close) else continue
+    if not inside.contains(close) { return inside }
+  }
+
+  text
+}
+
+fn is_mark(c: Char) -> Bool { unicode.is_punctuation_or_symbol(c) }
+
+// A token that's all marks, such as an emoji, is a noise, and counts as a word of its own.
+fn as_heard(token: Str) -> Word {
+  bare = unicode.trim_where(token, is_mark)
+  unicode.name_key(if bare.is_empty() { token } else { bare }).replace("’", "'")
+}
+
+pub fn Phrase.sounds_like(self, other: Phrase) -> Bool { @words == other.words }
+
+pub fn Phrase.quoted(self) -> Text { "\"{@written.join(" ")}\"" }
+
+// Where a splice leaves its first source, and where it enters its second.
+pub data Joint { leave: Size, enter: Size }
+
+// Both sources have the same word there, and each adds at least one word besides it.
+pub fn is_joint(first: Phrase, second: Phrase, joint: Joint) -> Bool {
+  0 < joint.leave < first.words.size
+    and joint.enter < second.words.size - 1
+    and first.words[joint.leave] == second.words[joint.enter]
+}
+
+// Picks one of the places where `first` can run on into `second`, if there is one.
+pub fn find_joint(first: Phrase, second: Phrase, edit rng: Rng) -> Joint? {
+  claim if result is some(joint) { is_joint(first, second, joint) }
+
+  if second.words.is_empty() { return none }
+  entries = second.words[..second.words.size - 1]
+  enterable = Set.of(entries)
+  leave = try pick_position(first.words, edit rng, (at, word) => at > 0 and enterable.has(word))
+  enter = try pick_position(entries, edit rng, (_, word) => word == first.words[leave])
+  Joint { leave, enter }
+}
+
+inline fn pick_position(words: [Word], edit rng: Rng, fits: fn(Size, Word) -> Bool) -> Size? {
+  var positions = List<Size>()
+  for at, word in words {
+    if fits(at, word) { positions.push(at) }
+  }
+
+  if positions.is_empty() { none } else { positions[rng.below(positions.size)] }
+}
+
+pub fn splice(first: Phrase, second: Phrase, joint: Joint) -> Phrase {
+  proved require is_joint(first, second, joint)
+
+  // It's the first source up to and including the shared word, and the second from that word on.
+  claim result.words[..joint.leave + 1] == first.words[..joint.leave + 1]
+  claim result.words[joint.leave..] == second.words[joint.enter..]
+  claim every word in result.words { first.words.has(word) or second.words.has(word) }
+
+  // The shared word keeps the capitals that lead up to it, and the punctuation that follows it.
+  var written = first.written[..joint.leave] + second.written[joint.enter..]
+  (spelling, _) = unicode.split_suffix_where(first.written[joint.leave], is_mark)
+  (_, marks) = unicode.split_suffix_where(second.written[joint.enter], is_mark)
+  if not spelling.is_empty() { written[joint.leave] = spelling + marks }
+  Phrase { words: first.words[..joint.leave] + second.words[joint.enter..], written }
+}

@@ -1,0 +1,48 @@
+import random
+
+fn spliced(first: Str, second: Str, seed: Int = 0) -> Text? {
+  var rng = random.new(seed)
+  joint = try find_joint(known(first), known(second), edit rng)
+  splice(known(first), known(second), joint).quoted()
+}
+
+test "capitals, punctuation and spacing don't change how a phrase sounds" {
+  expect known("  Who’s a   PRETTY girl, then?").words == ["who's", "a", "pretty", "girl", "then"]
+  expect known("¡Olé, CAFÉ!").sounds_like(known("olé cafe\u{301}"))
+  expect not known("good boy").sounds_like(known("boy good"))
+}
+
+test "a phrase is printed as it was typed, in one pair of quotes" {
+  expect known("Hello,  Sailor!").quoted() == `"Hello, Sailor!"`
+  expect known(`"Hello, Sailor!"`).quoted() == `"Hello, Sailor!"`
+  expect known(`"Yes" or "no"`).quoted() == `""Yes" or "no""`
+}
+
+test "any script or noise can be said, but not a blank or a control character" {
+  expect known("こんにちは 🦜 !!!").words == ["こんにちは", "🦜", "!!!"]
+  expect parse(each("", " \t", `""`, `" "`)) fails :blank
+  expect parse("red \u{1b}[31m") fails :control_characters
+}
+
+test "a splice joins its sources at the word they share" {
+  expect spliced("Polly wants a cracker!", "He wants revenge.") == `"Polly wants revenge."`
+  expect spliced("Mind the gap.", "The Lord is my shepherd.") == `"Mind the Lord is my shepherd."`
+  expect spliced("Hello, sailor!", "This sailor is drunk.") == `"Hello, sailor is drunk."`
+}
+
+test "every shared word can be the joint" {
+  var seen = Set<Text>()
+  for seed in 0..40 { seen.add(spliced("x a b", "b y a z", seed) else "none") }
+  expect seen == Set.of<Text>([`"x a z"`, `"x a b y a z"`])
+}
+
+test "there's no splice unless both sources add something to a shared word" {
+  expect spliced("Mind the gap", "Pretty Polly") is none
+  expect spliced("Polly wants tea", "Dear Polly dear") is none
+  expect spliced("I want tea now", "More tea") is none
+}
+
+test "any text is either refused or has words" (text: Text) {
+  phrase = parse(text) catch _ { return }
+  expect not phrase.words.is_empty() and phrase.words.all(word => not word.is_empty())
+}
