@@ -1,17 +1,28 @@
-// What one bird remembers. Words get in only by `Mind.new` and `Mind.hear`.
+// What one bird remembers. Words get in only by `Mind.new` and `Mind.hear`, and out only by
+// `Mind.speak` and `Mind.recite`.
+import random { Rng }
 import ./cast { Guest }
-import ./phrase { Phrase, Word }
+import ./phrase { Joint, Phrase, Word }
 
 pub type Strength = Int where 1 <= it <= 100
 
+// At pickup, a bird that isn't sulking always says a phrase that's at least this strong.
+pub const firm = 50
+
 const arrival_strength = 80
 const copy_strength = 25
+const splice_strength = 20
 const lesson_gain = 50
 const reaction_gain = 14
 const own_fade = 6
 const stray_fade = 10
 
-pub type Source = home | lesson | radio | companion(Guest)
+// The chances, in percent, that a bird tries a splice as it speaks.
+const splice_chance_with_stray = 50
+const splice_chance_between_own = 8
+
+pub data Splice { first: Phrase, second: Phrase, joint: Joint }
+pub type Source = home | lesson | radio | companion(Guest) | splice(Splice)
 
 // One link in a phrase's history: how a bird came to know a phrase.
 pub data Step { day: Int, bird: Guest, phrase: Phrase, source: Source }
@@ -92,6 +103,82 @@ pub fn Mind.reward(edit self, said: Phrase, reward: Reward) {
   edit memory = @memories[@position_of(said) else return]
   memory.strength = min(memory.strength + reward.gain, 100)
   memory.got_reaction = true
+}
+
+// `splice` is there if the bird has only just made the phrase up.
+pub data Utterance { saying: Saying, splice: Splice? = none }
+
+spec fn remembers(memories: [Memory], wanted: Phrase) -> Bool {
+  any memory in memories { memory.saying.phrase == wanted }
+}
+
+spec fn is_joined(said: Phrase, splice: Splice) -> Bool {
+  phrase.is_joint(splice.first, splice.second, splice.joint)
+    and said.words
+      == splice.first.words[..splice.joint.leave] + splice.second.words[splice.joint.enter..]
+}
+
+// Says a phrase, favoring the strong ones. Now and then it runs on into another.
+pub fn Mind.speak(edit self, day: Int, edit rng: Rng) -> Utterance? {
+  claim @arrived_with == old @arrived_with and identical(@heard, old @heard)
+  claim if result is some(said) { traces_back(said.saying.phrase, @arrived_with, @heard) }
+  claim if result is some(said) {
+    if said.splice is some(splice) {
+      is_joined(said.saying.phrase, splice)
+        and remembers(old @memories, splice.first)
+        and remembers(old @memories, splice.second)
+    } else {
+      remembers(old @memories, said.saying.phrase)
+    }
+  }
+
+  at = try rng.weighted(@memories.map(memory => F64(memory.strength)))
+  other = rng.below(@memories.size)
+  first = @memories[at]
+  second = @memories[other]
+  if at != other and rng.below(100) < splice_chance(first, second) {
+    if try_splice(first.saying, second.saying, edit rng) is some((saying, splice))
+        and not @knows(saying.phrase) {
+      memory = @new_memory(saying, :splice(splice), splice_strength, day)
+      @memories.push(memory)
+      return Utterance { saying: memory.saying, splice }
+    }
+  }
+
+  Utterance { saying: first.saying }
+}
+
+fn splice_chance(first: Memory, second: Memory) -> Int {
+  if first.is_own and second.is_own { splice_chance_between_own } else { splice_chance_with_stray }
+}
+
+fn try_splice(first: Saying, second: Saying, edit rng: Rng) -> (Saying, Splice)? {
+  joint = try phrase.find_joint(first.phrase, second.phrase, edit rng)
+  history = first.history + second.history.filter(step => not first.history.has(step))
+  saying = Saying {
+    phrase: phrase.splice(first.phrase, second.phrase, joint),
+    history: history.sorted_by(step => step.day),
+  }
+
+  (saying, Splice { first: first.phrase, second: second.phrase, joint })
+}
+
+// What the bird says at pickup. A phrase that isn't firm comes out in proportion to its strength,
+// and a sulking bird keeps half of the rest to itself.
+pub fn Mind.recite(self, is_sulking: Bool, edit rng: Rng) -> List<Phrase> {
+  claim every said in result {
+    remembers(@memories, said) and traces_back(said, @arrived_with, @heard)
+  }
+
+  var recital = List<Phrase>()
+  for memory in @memories {
+    comes_to_mind = rng.below(firm) < memory.strength
+    is_withheld = is_sulking and rng.below(2) == 0
+    if comes_to_mind and not is_withheld { recital.push(memory.saying.phrase) }
+  }
+
+  rng.shuffle(edit recital)
+  recital
 }
 
 fn Memory.after_night(self) -> Memory? {

@@ -1,3 +1,4 @@
+import random
 import ./phrase { known }
 
 fn polly() -> Mind { Mind.new(:polly, [known("Polly wants a cracker!")], 1) }
@@ -45,4 +46,56 @@ test "a forgotten phrase from home is the bird's own again when it's relearned" 
   for _ in 0..14 { _ = mind.sleep() }
   mind.overhear("polly wants a cracker")
   expect mind.memories[0].is_own
+}
+
+test "a bird splices two phrases that share a word, and remembers where they came from" {
+  var mind = polly(), rng = random.new(each(0..10)), spliced = List<Saying>()
+  mind.overhear("He wants revenge.")
+  for _ in 0..200 {
+    said = mind.speak(3, edit rng) else panic("it knows two phrases")
+    if said.splice is not none { spliced.push(said.saying) }
+  }
+
+  expect spliced.map(saying => saying.phrase.quoted()).sorted()
+    == [`"He wants a cracker!"`, `"Polly wants revenge."`]
+  expect spliced[0].history.map(step => step.day) == [1, 2, 3]
+}
+
+test "phrases with no word in common are never spliced" (seed: Int) {
+  var mind = polly(), rng = random.new(seed)
+  mind.overhear("Mind the gap.")
+  for _ in 0..50 {
+    expect mind.speak(3, edit rng) is some(said) and said.splice is none
+  }
+}
+
+test "a bird that has forgotten everything says nothing" {
+  var mind = polly(), rng = random.new(0)
+  for _ in 0..14 { _ = mind.sleep() }
+  expect mind.speak(15, edit rng) is none and mind.recite(false, edit rng).is_empty()
+}
+
+// Out of 1,000 pickups, to the nearest 250.
+fn times_recited(mind: Mind, text: Str, is_sulking: Bool) -> Int {
+  var rng = random.new(1), times = 0
+  for _ in 0..1000 {
+    if mind.recite(is_sulking, edit rng).has(known(text)) { times += 1 }
+  }
+
+  (times + 125) / 250 * 250
+}
+
+test "a weak phrase is recited less often than a firm one, and a sulk halves both" {
+  var mind = polly()
+  mind.overhear("Mind the gap.")
+  expect times_recited(mind, "Polly wants a cracker!", false) == 1000
+  expect times_recited(mind, "Mind the gap.", false) == 500
+  expect times_recited(mind, "Polly wants a cracker!", true) == 500
+  expect times_recited(mind, "Mind the gap.", true) == 250
+}
+
+test "a phrase that's just firm is always recited" (seed: Int) {
+  var mind = polly(), rng = random.new(seed)
+  for _ in 0..5 { _ = mind.sleep() }
+  expect mind.strengths() == [firm] and mind.recite(false, edit rng).size == 1
 }
