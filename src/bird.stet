@@ -1,0 +1,147 @@
+// A boarder: where it's kept, how it feels, whom it admires, and what it makes of a sound.
+import random { Rng }
+import ./cast { Guest }
+import ./fittings { Cage, Room, Toy, room_of }
+import ./mind { Mind, Saying, Source, Utterance }
+import ./phrase { Phrase }
+
+// A bird that isn't smitten at first sight admires another after this many days in its company.
+pub const days_to_admire = 3
+
+const arrival_mood = 7
+
+// These are chances, in percent.
+const copy_idol_chance = 30
+const copy_lesson_chance = 30
+const copy_radio_chance = 15
+const echo_chance = 60
+const applaud_idol_chance = 60
+const applaud_other_chance = 30
+
+pub type Mood = Int where 0 <= it <= 10
+
+pub type Bird {
+  pub readonly guest: Guest,
+  pub readonly mind: Mind,
+  pub cage: Cage,
+  pub is_covered: Bool = false,
+  pub toy: Toy? = none,
+  pub lesson: Phrase? = none,  // This is given when the day is played.
+  pub readonly mood: Mood = arrival_mood,
+  familiarity: Map<Guest, Int> = Map(),  // It grows by a day together, and shrinks by one apart.
+  slept_in: Room? = none,
+}
+
+pub fn Bird.new(guest: Guest, cage: Cage, day: Int) -> Bird {
+  Bird { guest, cage, mind: Mind.new(guest, guest.vocabulary(), day) }
+}
+
+pub fn Bird.room(self) -> Room { room_of(@cage) }
+pub fn Bird.is_awake_in(self, room: Room) -> Bool { not @is_covered and @room() == room }
+pub fn Bird.is_sulking(self) -> Bool { @mood <= 3 }
+
+// How many more days together it would take for this bird to admire the other.
+pub fn Bird.days_until_admiring(self, other: Guest) -> Int {
+  if other.manner == @guest.taste { 0 } else { days_to_admire - (@familiarity.get(other) else 0) }
+}
+
+pub fn Bird.admires(self, other: Guest) -> Bool {
+  other != @guest and @days_until_admiring(other) == 0
+}
+
+pub type Voice = bird(Guest) | lesson(pupil: Guest) | radio
+pub data Sound { room: Room, voice: Voice, saying: Saying }
+
+// What a listener does. To echo is to say back a phrase that it already knew.
+pub type Response = copies | echoes | applauds
+
+pub fn Bird.hear(edit self, sound: Sound, day: Int, edit rng: Rng) -> Response? {
+  // Nothing reaches a bird under a cover or in another room.
+  claim if old @is_covered or room_of(old @cage) != sound.room {
+    result is none and identical(self, old self)
+  }
+
+  // It takes in no word but the sound's.
+  claim @mind.arrived_with == old @mind.arrived_with
+  claim every word in @mind.heard {
+    (old @mind.heard).has(word) or sound.saying.phrase.words.has(word)
+  }
+
+  // It gains no phrase from a companion that it doesn't admire.
+  claim if sound.voice is :bird(speaker) and not (old self).admires(speaker) {
+    result != :copies and @mind.memories.size == old @mind.memories.size
+  }
+
+  if not @is_awake_in(sound.room) { return none }
+  response = @respond(sound, edit rng)
+  @mind.hear(sound.saying, if response == :copies { source_of(sound.voice) } else { none }, day)
+  if sound.voice == :lesson(@guest) {
+    @mind.reward(sound.saying.phrase, :treat)
+  } else if sound.voice is :bird(_) and response is some(:copies | :echoes) {
+    // The speaker is delighted to hear its own words back.
+    @mind.reward(sound.saying.phrase, :reaction)
+  }
+
+  response
+}
+
+fn Bird.respond(self, sound: Sound, edit rng: Rng) -> Response? {
+  is_known = @mind.knows(sound.saying.phrase)
+  if sound.voice == :lesson(@guest) {
+    return if is_known { :echoes } else { :copies }
+  }
+
+  if @toy == :puzzle { return none }
+  if not is_known and rng.below(100) < @copy_chance(sound.voice) { return :copies }
+
+  :bird(speaker) = sound.voice else return none
+  if is_known and rng.below(100) < echo_chance { return :echoes }
+  applause_chance = if @admires(speaker) { applaud_idol_chance } else { applaud_other_chance }
+  if rng.below(100) < applause_chance { :applauds } else { none }
+}
+
+fn Bird.copy_chance(self, voice: Voice) -> Int {
+  match voice {
+    :bird(speaker) => if @admires(speaker) { copy_idol_chance } else { 0 }
+    :lesson(_) => copy_lesson_chance
+    :radio => copy_radio_chance
+  }
+}
+
+fn source_of(voice: Voice) -> Source {
+  match voice {
+    :bird(speaker) => :companion(speaker)
+    :lesson(_) => :lesson
+    :radio => :radio
+  }
+}
+
+pub fn Bird.turns_to_speak(self) -> Int {
+  if @is_covered or @toy == :bell { 0 } else if @is_sulking() { 1 } else { 2 }
+}
+
+pub fn Bird.speak(edit self, day: Int, edit rng: Rng) -> Utterance? { @mind.speak(day, edit rng) }
+
+pub fn Bird.enjoy_reaction(edit self, said: Phrase) { @mind.reward(said, :reaction) }
+
+// Ends the day, given the birds that were awake with this one. Returns what it has forgotten.
+pub fn Bird.sleep(edit self, company: [Guest]) -> List<mind.Memory> {
+  @mood = (@mood + @mood_change(company)).clamp(0, 10)
+  @slept_in = @room()
+  for other in Guest.all {
+    days = @familiarity.get(other) else 0
+    @familiarity[other] = (days + if company.has(other) { 1 } else { -1 }).clamp(0, days_to_admire)
+  }
+
+  @mind.sleep()
+}
+
+fn Bird.mood_change(self, company: [Guest]) -> Int {
+  if @is_covered { return -2 }
+
+  var change = if not company.is_empty() { 1 } else if @toy == :mirror { 0 } else { -2 }
+  if @toy is not none { change += 1 }
+  if @room() == :attic { change -= 1 }
+  if @slept_in is some(last) and last != @room() { change -= 2 }
+  change
+}
