@@ -1,0 +1,96 @@
+// A day's talk: who says what, and who hears it.
+import random { Rng }
+import ./bird { Bird, Response, Sound }
+import ./cast { Guest }
+import ./mind { Saying, Splice }
+import ./phrase
+
+const broadcasts: List<Text> = [
+  "And now for the shipping forecast.",
+  "Rain is expected in the north.",
+  "Buy one and get a second free!",
+  "The minister is not available.",
+  "What a goal that was!",
+  "Ask your doctor about prunes.",
+  "This is the nine o'clock news.",
+]
+
+// One thing that was said, and what came of it.
+pub data Remark {
+  sound: Sound,
+  splice: Splice?,  // This is there if the phrase was made up on the spot.
+  responses: List<(Guest, Response)>,
+  is_mirrored: Bool,
+}
+
+type Turn = lesson(bird: Size) | radio | speech(bird: Size)
+
+// Plays one day, and returns all that was said, in order.
+pub fn talk(edit birds: [Bird], day: Int, edit rng: Rng) -> List<Remark> {
+  var remarks = List<Remark>()
+  for turn in plan_turns(birds, edit rng) {
+    if take_turn(edit birds, turn, day, edit rng) is some(remark) { remarks.push(remark) }
+  }
+
+  remarks
+}
+
+// Lessons come first, then the radio, and then the birds in any order.
+fn plan_turns(birds: [Bird], edit rng: Rng) -> List<Turn> {
+  var turns = List<Turn>(), speeches = List<Turn>()
+  for at, bird in birds {
+    turns.push(:lesson(at))
+    speeches.grow_by(bird.turns_to_speak(), :speech(at))
+  }
+
+  if birds.any(bird => bird.is_awake_in(:kitchen)) { turns.push(:radio) }
+  rng.shuffle(edit speeches)
+  turns + speeches
+}
+
+fn take_turn(edit birds: [Bird], turn: Turn, day: Int, edit rng: Rng) -> Remark? {
+  match turn {
+    :lesson(at) => {
+      saying = Saying { phrase: try birds[at].lesson }
+      sound = Sound { room: birds[at].room(), voice: :lesson(birds[at].guest), saying }
+      air(edit birds, sound, day, edit rng)
+    }
+    :radio => {
+      saying = Saying { phrase: phrase.known(broadcasts[rng.below(broadcasts.size)]) }
+      air(edit birds, Sound { room: :kitchen, voice: :radio, saying }, day, edit rng)
+    }
+    :speech(at) => speak(edit birds, at, day, edit rng)
+  }
+}
+
+fn speak(edit birds: [Bird], at: Size, day: Int, edit rng: Rng) -> Remark? {
+  said = try birds[at].speak(day, edit rng)
+  sound = Sound { room: birds[at].room(), voice: :bird(birds[at].guest), saying: said.saying }
+  var remark = air(edit birds, sound, day, edit rng)
+  remark.splice = said.splice
+  remark.is_mirrored = birds[at].toy == :mirror
+  if remark.is_mirrored or not remark.responses.is_empty() {
+    birds[at].enjoy_reaction(said.saying.phrase)
+  }
+
+  remark
+}
+
+// Offers a sound to every bird but its speaker. Each knows whether it's in earshot.
+fn air(edit birds: [Bird], sound: Sound, day: Int, edit rng: Rng) -> Remark {
+  var responses = List<(Guest, Response)>()
+  for edit bird in birds {
+    if sound.voice == :bird(bird.guest) { continue }
+    if bird.hear(sound, day, edit rng) is some(response) { responses.push((bird.guest, response)) }
+  }
+
+  Remark { sound, splice: none, responses, is_mirrored: false }
+}
+
+// The other birds that this one can hear and be heard by.
+pub fn company_of(bird: Bird, birds: [Bird]) -> List<Guest> {
+  if bird.is_covered { return [] }
+  birds.filter_map(other => {
+    if other.guest != bird.guest and other.is_awake_in(bird.room()) { other.guest } else { none }
+  })
+}

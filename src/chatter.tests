@@ -1,0 +1,58 @@
+import random
+import ./phrase { known }
+
+// Plays some days and nights, and returns all that was said.
+fn live(edit birds: [Bird], days: Int, seed: Int) -> List<Remark> {
+  var rng = random.new(seed), remarks = List<Remark>()
+  for day in 1..=days {
+    remarks.append(talk(edit birds, day, edit rng))
+    for at in 0..birds.size { _ = birds[at].sleep(company_of(birds[at], birds)) }
+  }
+
+  remarks
+}
+
+fn total_strength(bird: Bird) -> Int { bird.mind.memories.sum(memory => Int(memory.strength)) }
+
+test "a bird that's alone talks to nobody, and loses its own phrases in two weeks" (seed: Int) {
+  var birds = [Bird(:polly, 1, 1), Bird(:captain, 7, 1)]
+  expect live(edit birds, 14, seed).all(remark => remark.responses.is_empty())
+  expect birds.all(bird => not bird.mind.memories.any(memory => memory.is_own))
+}
+
+test "the mirror keeps a lone bird's phrases alive" (seed: Int) {
+  var birds = [Bird(:polly, 1, 1)]
+  birds[0].toy = :mirror
+  expect live(edit birds, 14, seed).all(remark => remark.is_mirrored)
+  expect total_strength(birds[0]) > 0
+}
+
+test "a bird under a cover or with the bell says nothing" (seed: Int) {
+  var birds = [Bird(:polly, 1, 1), Bird(:captain, 2, 1), Bird(:deacon, 3, 1)]
+  birds[0].is_covered = true
+  birds[1].toy = :bell
+  expect live(edit birds, 5, seed).all(remark => remark.sound.voice == :bird(:deacon))
+  expect birds[0].mind.heard.is_empty() and not birds[1].mind.heard.is_empty()
+  expect company_of(birds[0], birds).is_empty() and company_of(birds[2], birds) == [:captain]
+}
+
+test "a lesson is overheard in its own room only" {
+  var birds = [Bird(:polly, 1, 1), Bird(:captain, 2, 1), Bird(:deacon, 7, 1)]
+  birds[0].lesson = known("Abracadabra")
+  expect live(edit birds, 1, 0)[0].sound.voice == :lesson(:polly)
+  expect birds[0].mind.knows(known("abracadabra"))
+  expect birds.map(bird => bird.mind.heard.has("abracadabra")) == [true, true, false]
+}
+
+test "the radio plays once a day, in the kitchen" {
+  var birds = [Bird(:polly, 1, 1), Bird(:captain, 4, 1)]
+  played = live(edit birds, 3, 0).filter(remark => remark.sound.voice == :radio)
+  expect played.map(remark => remark.sound.room) == [:kitchen, :kitchen, :kitchen]
+}
+
+test "birds who admire each other trade phrases and splice them" {
+  var birds = [Bird(:captain, 1, 1), Bird(:deacon, 2, 1), Bird(:sarge, 3, 1)]
+  remarks = live(edit birds, 14, each(0..10))
+  expect remarks.any(remark => remark.responses.any(((_, response)) => response == :copies))
+  expect remarks.any(remark => remark.splice is not none)
+}
