@@ -1,0 +1,87 @@
+// The season's bookings, and the reputation that brings them in.
+import random { Rng }
+import ./cast { Guest }
+import ./fittings { cage_count }
+import ./pickup { Expectations, Stars }
+
+pub const last_day = 35
+
+const shortest_stay = 7
+const longest_stay = 14
+const days_of_notice = 2
+const opening_guests = 4
+
+// The bird arrives in the morning of one day, and is picked up in the evening of the other.
+pub type Booking {
+  pub readonly guest: Guest,
+  pub readonly arrives: Int,
+  pub readonly leaves: Int,
+  pub readonly has_wish: Bool,
+}
+  // A stay lasts a week or two, and ends within the season.
+  claim 7 <= @leaves - @arrives + 1 <= 14 and @leaves <= last_day
+
+pub fn Booking.expectations(self) -> Expectations {
+  owner = @guest.owner()
+  wish = if @has_wish { owner.fond_word } else { none }
+  Expectations { vocabulary: @guest.vocabulary(), sore_words: owner.sore_words, wish }
+}
+
+// In tenths of a star.
+pub type Reputation = Int where 10 <= it <= 50
+
+pub type Diary {
+  pub readonly bookings: List<Booking> = [],  // These are the birds who are here or on their way.
+  pub readonly reputation: Reputation = 30,
+  waiting: List<Guest>,
+}
+  // The house is never overbooked.
+  claim @bookings.size <= cage_count
+
+// How many bookings the house can keep up at once.
+pub table demand(reputation: Reputation) -> Int {
+  45..=50 => 8
+  40..=44 => 7
+  35..=39 => 6
+  30..=34 => 5
+  20..=29 => 4
+  else    => 3
+}
+
+pub fn Diary.new(edit rng: Rng) -> Diary {
+  var waiting = Guest.all.map(guest => guest)
+  rng.shuffle(edit waiting)
+  var diary = Diary { waiting }
+  for _ in 0..opening_guests { _ = diary.book(1, edit rng) }
+  diary
+}
+
+// The evening's new booking, if there's the demand for one.
+pub fn Diary.answer_phone(edit self, today: Int, edit rng: Rng) -> Booking? {
+  @book(today + days_of_notice, edit rng)
+}
+
+fn Diary.book(edit self, arrives: Int, edit rng: Rng) -> Booking? {
+  days_left = last_day - arrives + 1
+  if @bookings.size >= demand(@reputation) or @waiting.is_empty() or days_left < shortest_stay {
+    return none
+  }
+
+  days = rng.between(shortest_stay, min(longest_stay, days_left))
+  has_wish = rng.below(3) == 0
+  booking = Booking { guest: @waiting.remove(0), arrives, leaves: arrives + days - 1, has_wish }
+  @bookings.push(booking)
+  booking
+}
+
+pub fn would_return(stars: Stars) -> Bool { stars >= 3 }
+
+// Ends a stay. The owner's stars make up a third of the new reputation.
+pub fn Diary.check_out(edit self, guest: Guest, stars: Stars) {
+  // A review pulls the reputation toward itself, and never past itself.
+  claim min(old @reputation, stars * 10) <= @reputation <= max(old @reputation, stars * 10)
+
+  @bookings.retain(booking => booking.guest != guest)
+  @reputation = (2 * @reputation + 10 * stars + 1) / 3
+  if would_return(stars) { @waiting.push(guest) }
+}

@@ -1,0 +1,48 @@
+import random
+
+// Every stay of a season in which each owner gives these stars.
+fn season(stars: Stars, seed: Int) -> List<Booking> {
+  var rng = random.new(seed)
+  var diary = Diary(edit rng), stays = List<Booking>()
+  for day in 1..=last_day {
+    for booking in diary.bookings.filter(booking => booking.leaves == day) {
+      diary.check_out(booking.guest, stars)
+      stays.push(booking)
+    }
+
+    _ = diary.answer_phone(day, edit rng)
+    guests = diary.bookings.map(booking => booking.guest)
+    expect Set.of(guests).size == guests.size
+  }
+
+  expect diary.bookings.is_empty()
+  stays
+}
+
+test "the house opens with four birds" (seed: Int) {
+  var rng = random.new(seed)
+  expect Diary(edit rng).bookings.map(booking => booking.arrives) == [1, 1, 1, 1]
+}
+
+test "better recitals bring more bookings" {
+  seed = each(0..20)
+  expect season(1, seed).size < season(3, seed).size < season(5, seed).size
+}
+
+test "an unhappy owner never books again" (seed: Int) {
+  guests = season(2, seed).map(stay => stay.guest)
+  expect Set.of(guests).size == guests.size
+}
+
+test "happy owners book again" {
+  guests = season(5, each(0..20)).map(stay => stay.guest)
+  expect Set.of(guests).size < guests.size
+}
+
+test "a review moves the reputation a third of the way" {
+  var diary = Diary { waiting: [] }
+  diary.check_out(:polly, 5)
+  expect diary.reputation == 37
+  diary.check_out(:doom, 1)
+  expect diary.reputation == 28 and diary.waiting == [:polly]
+}
