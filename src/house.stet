@@ -4,11 +4,13 @@ import ./bird { Bird }
 import ./cast { Guest }
 import ./chatter { Remark }
 import ./diary { Booking, Diary }
-import ./fittings { Cage, cage_count }
+import ./fittings { Cage, Room, Toy, cage_count, room_of }
 import ./mind { Memory }
+import ./phrase { Phrase }
 import ./pickup { Verdict }
 
 pub const fee_per_day = 3
+pub const lessons_per_day = 2
 
 pub data Departure { booking: Booking, was_sulking: Bool, verdict: Verdict }
 
@@ -56,6 +58,57 @@ pub fn House.booking(self, bird: Bird) -> Booking {
     else panic("a bird is here only while it's booked")
 }
 
+pub type Order =
+  | move_to_cage(Cage)  // If it's taken, the two birds trade places.
+  | move_to_room(Room)
+  | cover
+  | uncover
+  | set_toy(Toy?)  // A toy is taken from any other bird that has it.
+  | set_lesson(Phrase?)
+
+pub type Refusal = not_here | room_is_full | cannot_teach_under_cover | no_lessons_left
+
+pub fn House.lessons_left(self) -> Int {
+  lessons_per_day - @birds.count(bird => bird.lesson is not none)
+}
+
+// Orders only set the day up. Nothing is said or heard until it's played.
+pub fn House.arrange(edit self, guest: Guest, order: Order) {
+  claim if fails { identical(self, old self) }
+
+  at = @birds.find_where(bird => bird.guest == guest) else fail Refusal.not_here
+  match order {
+    :move_to_cage(cage) => {
+      vacated = @birds[at].cage
+      if @birds.find_where(bird => bird.cage == cage) is some(other) {
+        @birds[other].cage = vacated
+      }
+
+      @birds[at].cage = cage
+    }
+    :move_to_room(room) => if @birds[at].room() != room {
+      @birds[at].cage = @free_cage(room) else fail Refusal.room_is_full
+    }
+    :cover => {
+      @birds[at].is_covered = true
+      @birds[at].lesson = none
+    }
+    :uncover => @birds[at].is_covered = false
+    :set_toy(toy) => {
+      if @birds.find_where(bird => bird.toy == toy) is some(other) { @birds[other].toy = none }
+      @birds[at].toy = toy
+    }
+    :set_lesson(lesson) => {
+      if lesson is not none {
+        if @birds[at].is_covered { fail Refusal.cannot_teach_under_cover }
+        if @birds[at].lesson is none and @lessons_left() <= 0 { fail Refusal.no_lessons_left }
+      }
+
+      @birds[at].lesson = lesson
+    }
+  }
+}
+
 pub fn House.play_day(edit self) -> DayReport {
   day = @day
   remarks = chatter.talk(edit @birds, day, edit @rng)
@@ -81,9 +134,9 @@ fn House.check_in(edit self) {
   }
 }
 
-fn House.free_cage(self) -> Cage? {
+fn House.free_cage(self, room: Room? = none) -> Cage? {
   for cage in 1..=cage_count {
-    if @bird_in(cage) is none { return cage }
+    if @bird_in(cage) is none and (room is none or room == room_of(cage)) { return cage }
   }
 
   none
