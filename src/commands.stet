@@ -1,7 +1,11 @@
 // Reads a line that the keeper typed, does what it says, and words the reply.
 import unicode
-import ./house { House }
+import ./bird { Bird }
+import ./fittings { Cage, Room, Toy, cage_count }
+import ./house { House, Order, Refusal }
 import ./narration
+import ./phrase { Phrase, Unsayable }
+import ./prose { series }
 import ./screens
 
 pub data Reply { lines: List<Text>, is_last: Bool = false }
@@ -9,15 +13,37 @@ pub data Reply { lines: List<Text>, is_last: Bool = false }
 // Why a line was refused.
 data Mistake { message: Text }
 
-table Verb | operands: Str | purpose: Str {
-  next     | ""            | "play the day"
-  house    | ""            | "show the cages"
-  help     | ""            | "show this list"
-  quit     | ""            | "close the house and see the books"
+table Verb | operands: Str    | purpose: Str {
+  next     | ""               | "play the day"
+  move     | "BIRD CAGE|ROOM" | "change cages, trading with any bird that's there"
+  cover    | "BIRD"           | "it says and hears nothing until it's uncovered"
+  uncover  | "BIRD"           | "take the cover off"
+  toy      | "BIRD TOY|none"  | "give it the mirror, the bell or the puzzle"
+  teach    | "BIRD PHRASE"    | "give it a lesson today in any phrase you like"
+  drill    | "BIRD"           | "give it a lesson in its weakest phrase from home"
+  cancel   | "BIRD"           | "call off its lesson"
+  house    | ""               | "show the cages"
+  help     | ""               | "show this list"
+  quit     | ""               | "close the house and see the books"
 }
 
 pub fn respond(edit house: House, line: [u8]) -> Reply {
-  obey(edit house, line) catch Mistake { message } { Reply { lines: [message] } }
+  obey(edit house, line) catch e {
+    message = match e {
+      Mistake(mistake) => mistake.message
+      Refusal(refusal) => explain(refusal)
+      Unsayable(problem) => problem.message
+    }
+
+    Reply { lines: [message] }
+  }
+}
+
+table explain(refusal: Refusal) -> Str {
+  :not_here                 => "That bird isn't here."
+  :room_is_full             => "That room is full. Name a cage to trade places with the bird in it."
+  :cannot_teach_under_cover => "You can't teach a bird under a cover."
+  :no_lessons_left          => "You've no time for another lesson today, unless you cancel one."
 }
 
 fn obey(edit house: House, line: [u8]) -> Reply {
@@ -30,6 +56,13 @@ fn obey(edit house: House, line: [u8]) -> Reply {
   if verb.operands.is_empty() and not rest.is_empty() { fail usage(verb) }
   match verb {
     :next => next_day(edit house)
+    :move => give_order(edit house, verb, rest, (_, place) => read_move(place))
+    :cover => give_order(edit house, verb, rest, (_, _) => :cover)
+    :uncover => give_order(edit house, verb, rest, (_, _) => :uncover)
+    :toy => give_order(edit house, verb, rest, (_, toy) => :set_toy(read_toy(toy)))
+    :teach => give_order(edit house, verb, rest, (_, said) => :set_lesson(phrase.parse(said)))
+    :drill => give_order(edit house, verb, rest, (bird, _) => :set_lesson(weakest_phrase(bird)))
+    :cancel => give_order(edit house, verb, rest, (_, _) => :set_lesson(none))
     :house => Reply { lines: screens.board(house) }
     :help => Reply { lines: help() }
     :quit => Reply { lines: screens.closing(house), is_last: true }
@@ -47,7 +80,7 @@ fn Verb.form(self) -> Text { "{@name} {@operands}".trim() }
 fn usage(verb: Verb) -> Mistake { Mistake { message: "Type it like this: {verb.form()}" } }
 
 fn help() -> List<Text> {
-  Verb.all.map(verb => "  {verb.form().pad_end(22)}{verb.purpose}")
+  Verb.all.map(verb => "  {verb.form().pad_end(21)}{verb.purpose}")
 }
 
 fn next_day(edit house: House) -> Reply {
@@ -57,4 +90,60 @@ fn next_day(edit house: House) -> Reply {
     lines: story + if is_last { screens.closing(house) } else { screens.morning(house) },
     is_last,
   }
+}
+
+// Reads a bird's name, or the start of it, and returns the bird and the rest of the line.
+fn read_bird(house: House, verb: Verb, operands: Str) -> (Bird, Str) {
+  (name, rest) = first_word(operands)
+  if name.is_empty() or rest.is_empty() != (verb.operands == "BIRD") { fail usage(verb) }
+
+  match house.birds.filter(bird => bird.guest.name.starts_with(name)) {
+    [bird] => (bird, rest)
+    [] => fail Mistake { message: "No bird of that name is here." }
+    several => {
+      names = several.map(bird => copy bird.guest.called)
+      fail Mistake { message: "Do you mean {series(names, "or")}?" }
+    }
+  }
+}
+
+fn give_order<E>(
+  edit house: House,
+  verb: Verb,
+  operands: Str,
+  read_order: fn(Bird, Str) -> Order fails E,
+) -> Reply {
+  (bird, rest) = read_bird(house, verb, operands)
+  before = copy house.birds
+  house.arrange(bird.guest, read_order(bird, rest))
+
+  // An order can affect a second bird, as when two trade cages.
+  var lines = List<Text>()
+  for at, now in house.birds {
+    setup = screens.setup(now)
+    if now.guest == bird.guest or setup != screens.setup(before[at]) { lines.push(setup) }
+  }
+
+  Reply { lines }
+}
+
+fn read_move(place: Str) -> Order {
+  if Room.from_name(place.lower_ascii()) is some(room) { return :move_to_room(room) }
+  if place.to_int() is some(number) and Cage.of(number) is some(cage) { return :move_to_cage(cage) }
+
+  rooms = series(Room.all.map(room => copy room.name), "or")
+  fail Mistake { message: "Name a cage from 1 to {cage_count}, or a room: {rooms}." }
+}
+
+fn read_toy(typed: Str) -> Toy? {
+  name = typed.lower_ascii()
+  if name == "none" { return none }
+
+  toys = series(Toy.all.map(toy => copy toy.name))
+  Toy.from_name(name) else fail Mistake { message: "The toys are the {toys}." }
+}
+
+fn weakest_phrase(bird: Bird) -> Phrase {
+  bird.mind.arrived_with.min_by(own => bird.mind.strength_of(own))
+    else panic("every bird arrives with something to say")
 }

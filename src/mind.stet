@@ -69,6 +69,11 @@ pub fn Mind.position_of(self, wanted: Phrase) -> Size? {
 
 pub fn Mind.knows(self, wanted: Phrase) -> Bool { @position_of(wanted) is not none }
 
+// This is 0 for a phrase that the bird doesn't know.
+pub fn Mind.strength_of(self, wanted: Phrase) -> Int {
+  if @position_of(wanted) is some(at) { @memories[at].strength } else { 0 }
+}
+
 // Takes in a sound. With a source to `learn_from`, the bird also remembers it, if it's new.
 pub fn Mind.hear(edit self, saying: Saying, learn_from: Source?, day: Int) {
   claim @arrived_with == old @arrived_with

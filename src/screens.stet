@@ -71,6 +71,14 @@ fn bird_cells(house: House, bird: Bird) -> List<Text> {
   ]
 }
 
+// All that the keeper has arranged for a bird, in a sentence.
+pub fn setup(bird: Bird) -> Text {
+  var line = "{bird.guest.called} is in cage {bird.cage} in the {bird.room().name}"
+  if bird.is_covered { line += ", covered" }
+  if bird.toy is some(toy) { line += ", with the {toy.name}" }
+  line + if bird.lesson is some(lesson) { ". Today's lesson: {lesson.quoted()}" } else { "." }
+}
+
 fn mood_word(bird: Bird) -> Text {
   if bird.is_sulking() { "SULKING" } else if bird.mood <= 5 { "glum" } else { "chirpy" }
 }

@@ -1,0 +1,80 @@
+// With seed 3, cages 1 to 4 hold Captain, Aspirin, Button and Doom.
+fn opening() -> House { House(3) }
+
+fn House.type_line(edit self, line: Str) -> List<Text> { respond(edit self, line).lines }
+
+test "an order is confirmed for each bird that it changes" {
+  var house = opening()
+  expect house.type_line("MOVE  Captain Attic ") == ["Captain is in cage 7 in the attic."]
+  expect house.type_line("move doom 7")
+    == ["Captain is in cage 4 in the kitchen.", "Doom is in cage 7 in the attic."]
+  expect house.type_line("toy a bell") == ["Aspirin is in cage 2 in the parlor, with the bell."]
+  expect house.type_line("toy b bell")
+    == ["Aspirin is in cage 2 in the parlor.", "Button is in cage 3 in the parlor, with the bell."]
+  expect house.type_line("toy b none") == ["Button is in cage 3 in the parlor."]
+  expect house.type_line("cover b") == ["Button is in cage 3 in the parlor, covered."]
+  expect house.type_line("uncover b") == ["Button is in cage 3 in the parlor."]
+}
+
+test "any phrase can be taught, and a lesson can be called off" {
+  var house = opening()
+  expect house.type_line("teach captain Où est la Mer? 🌊")
+    == [`Captain is in cage 1 in the parlor. Today's lesson: "Où est la Mer? 🌊"`]
+  _ = house.type_line("teach doom Cheer up")
+  expect house.type_line("cancel doom") == ["Doom is in cage 4 in the kitchen."]
+
+  day = house.type_line("next").join("\n")
+  expect day.contains(`You, to Captain: "Où est la Mer? 🌊"`) and not day.contains("Cheer up")
+}
+
+test "drills bring back a forgotten vocabulary, one phrase at a time" {
+  var house = opening()
+  _ = house.type_line("cover doom")
+  for _ in 0..6 { _ = house.type_line("next") }
+  _ = house.type_line("uncover doom")
+  _ = house.type_line("toy doom bell")
+  for _ in 0..4 {
+    _ = house.type_line("drill doom")
+    _ = house.type_line("next")
+  }
+
+  doom = house.bird(:doom) else panic("Doom stays until day 11")
+  expect doom.mind.arrived_with.all(own => doom.mind.strength_of(own) >= 50)
+}
+
+test "a refusal says why, and changes nothing" {
+  var house = opening()
+  for line in ["cover doom", "drill captain", "drill aspirin"] { _ = house.type_line(line) }
+  (line, reply) = each(
+    ("sing", `That isn't a command. "help" lists them.`),
+    ("next week", "Type it like this: next"),
+    ("cover", "Type it like this: cover BIRD"),
+    ("cover captain twice", "Type it like this: cover BIRD"),
+    ("teach captain", "Type it like this: teach BIRD PHRASE"),
+    ("cover polly", "No bird of that name is here."),
+    ("move doom parlor", "That room is full. Name a cage to trade places with the bird in it."),
+    ("move doom 0", "Name a cage from 1 to 8, or a room: parlor, kitchen or attic."),
+    ("move doom 9", "Name a cage from 1 to 8, or a room: parlor, kitchen or attic."),
+    ("toy doom drum", "The toys are the mirror, bell and puzzle."),
+    ("drill doom", "You can't teach a bird under a cover."),
+    ("drill button", "You've no time for another lesson today, unless you cancel one."),
+    (`teach captain ""`, "A phrase needs at least one word."),
+    ("teach captain \u{1b}[2J", "No parrot can pronounce a control character."),
+  )
+
+  var untouched = copy house
+  expect house.type_line(line) == [reply] and house.birds == untouched.birds
+  expect house.play_day() == untouched.play_day()
+}
+
+test "a name that fits two birds is asked about" {
+  var house = opening()
+  for _ in 0..8 { _ = house.type_line("next") }
+  expect house.type_line("cover b") == ["Do you mean Button or Byron?"]
+}
+
+test "a blank line does nothing, and one that isn't text is refused" {
+  var house = opening()
+  expect house.type_line(" \t").is_empty() and house.day == 1
+  expect respond(edit house, [0xff]).lines == ["That line isn't UTF-8 text."]
+}
