@@ -22,7 +22,11 @@ table Verb | operands: Str    | purpose: Str {
   teach    | "BIRD PHRASE"    | "give it a lesson today in any phrase you like"
   drill    | "BIRD"           | "give it a lesson in its weakest phrase from home"
   cancel   | "BIRD"           | "call off its lesson"
+  look     | "BIRD"           | "show what it knows, how well, and whom it admires"
+  trace    | "BIRD"           | "show where its stray phrases came from"
   house    | ""               | "show the cages"
+  diary    | ""               | "show the bookings"
+  rules    | ""               | "explain parrots"
   help     | ""               | "show this list"
   quit     | ""               | "close the house and see the books"
 }
@@ -63,6 +67,10 @@ fn obey(edit house: House, line: [u8]) -> Reply {
     :teach => give_order(edit house, verb, rest, (_, said) => :set_lesson(phrase.parse(said)))
     :drill => give_order(edit house, verb, rest, (bird, _) => :set_lesson(weakest_phrase(bird)))
     :cancel => give_order(edit house, verb, rest, (_, _) => :set_lesson(none))
+    :look => Reply { lines: screens.look(house, read_bird(house, verb, rest).0) }
+    :trace => Reply { lines: screens.origins(read_bird(house, verb, rest).0) }
+    :diary => Reply { lines: screens.bookings(house) }
+    :rules => Reply { lines: screens.rules() }
     :house => Reply { lines: screens.board(house) }
     :help => Reply { lines: help() }
     :quit => Reply { lines: screens.closing(house), is_last: true }

@@ -24,6 +24,8 @@ const splice_chance_between_own = 8
 pub data Splice { first: Phrase, second: Phrase, joint: Joint }
 pub type Source = home | lesson | radio | companion(Guest) | splice(Splice)
 
+pub fn Splice.word(self) -> Str { @first.words[@joint.leave] }
+
 // One link in a phrase's history: how a bird came to know a phrase.
 pub data Step { day: Int, bird: Guest, phrase: Phrase, source: Source }
 

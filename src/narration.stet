@@ -41,9 +41,7 @@ fn overheard(remark: Remark) -> List<Text> {
   line = "  {if is_stray(remark) { "*" } else { " " }} {said}"
 
   var notes = List<Text>()
-  if remark.splice is some(splice) {
-    notes.push("newly spliced at \"{splice.first.words[splice.joint.leave]}\"")
-  }
+  if remark.splice is some(splice) { notes.push("newly spliced at \"{splice.word()}\"") }
 
   for (guest, response) in remark.responses {
     notes.push("{guest.called} {response_words(guest, response, remark.sound.voice)}")

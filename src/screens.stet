@@ -1,18 +1,21 @@
 // What the keeper can look at.
 import unicode
-import ./bird { Bird }
+import ./bird { Bird, days_to_admire }
 import ./chatter
 import ./diary
-import ./fittings { Room, cage_count, room_of }
+import ./fittings { Room, Toy, cage_count, room_of }
 import ./house { House }
-import ./mind
+import ./mind { Step }
 import ./narration
 import ./prose { series, tenths, wrap }
+
+// At this mood, one bad day can start a sulk.
+const glum = 5
 
 const introduction = """
   Owners leave their parrots with you for a week or two, and expect the same vocabulary back.
   But birds copy the roommates they admire, splice together sayings that share a word, and forget
-  whatever gets no reaction. You have five weeks to make your name.
+  whatever gets no reaction. You have five weeks to make your name. Type "rules" to learn how.
   """
 
 pub fn welcome(seed: Int) -> List<Text> {
@@ -30,7 +33,7 @@ pub fn morning(house: House) -> List<Text> {
 }
 
 pub fn board(house: House) -> List<Text> {
-  var rows: List<List<Text>> = [["Cage", "Bird", "Leaves", "Firm", "Strays", "Mood", "Notes"]]
+  var rows: List<List<Text>> = [["Cage", "Bird", "Leaves", "Firm", "Strays", "Notes", "Admires"]]
   for cage in 1..=cage_count {
     place: List<Text> = ["{cage} {room_of(cage).name}"]
     rows.push(
@@ -56,18 +59,18 @@ fn bird_cells(house: House, bird: Bird) -> List<Text> {
   if bird.is_covered { notes.push("covered") }
   if bird.toy is some(toy) { notes.push(toy.name) }
   if bird.lesson is not none { notes.push("lesson") }
-  idols = chatter.company_of(bird, house.birds).filter(other => bird.admires(other))
-  if not idols.is_empty() {
-    notes.push("admires {series(idols.map(idol => idol.called))}")
-  }
+  if bird.mood <= glum { notes.push(mood_word(bird)) }
+
+  company = chatter.company_of(bird, house.birds)
+  idols = house.birds.map(other => other.guest).filter(other => bird.admires(other))
 
   [
     bird.guest.called,
     if leaves == house.day { "TONIGHT" } else { "day {leaves}" },
     "{firm}/{bird.mind.arrived_with.size}",
     "{strays}",
-    mood_word(bird),
-    notes.join(", "),
+    notes.join(" "),
+    idols.map(idol => "{idol.called}{if company.has(idol) { "!" } else { "" }}").join(" "),
   ]
 }
 
@@ -80,7 +83,114 @@ pub fn setup(bird: Bird) -> Text {
 }
 
 fn mood_word(bird: Bird) -> Text {
-  if bird.is_sulking() { "SULKING" } else if bird.mood <= 5 { "glum" } else { "chirpy" }
+  if bird.is_sulking() { "SULKING" } else if bird.mood <= glum { "glum" } else { "chirpy" }
+}
+
+pub fn look(house: House, bird: Bird) -> List<Text> {
+  booking = house.booking(bird)
+  owner = bird.guest.owner()
+  var lines: List<Text> = [
+    setup(bird),
+    "  Mood: {bird.mood}/10, {mood_word(bird)}. {owner.name} comes on day {booking.leaves}.",
+  ]
+
+  lines += narration.owner_notes(booking)
+  lines += wrap(admiration(house, bird), 2)
+  lines.push("From home")
+  for own in bird.mind.arrived_with { lines.push(gauge(bird.mind.strength_of(own), own.quoted())) }
+
+  strays = bird.mind.memories.filter(memory => not memory.is_own)
+  if not strays.is_empty() { lines.push("Strays") }
+  for stray in strays.sorted_by(memory => -memory.strength) {
+    lines.push(gauge(stray.strength, stray.saying.phrase.quoted()))
+  }
+
+  lines
+}
+
+fn gauge(strength: Size, label: Str) -> Text {
+  grade = if strength == 0 { "gone" } else if strength < mind.firm { "shaky" } else { "firm" }
+  bar = "#".repeat(strength.ceil_div(10)).pad_end(10, '.')
+  "  {bar} {"{strength}".pad_start(3)} {grade.pad_end(5)} {label}"
+}
+
+fn admiration(house: House, bird: Bird) -> Text {
+  var idols = List<Text>(), warming = List<Text>()
+  for other in house.birds {
+    days = bird.days_until_admiring(other.guest)
+    if bird.admires(other.guest) {
+      idols.push(other.guest.called)
+    } else if 0 < days < days_to_admire {
+      warming.push("{other.guest.called} ({days.with_noun("day", "days")} to go)")
+    }
+  }
+
+  var text = "A {bird.guest.manner.name} bird, who falls for {bird.guest.taste.name} ones."
+  if not idols.is_empty() { text += " Admires {series(idols)}." }
+  if not warming.is_empty() { text += " Warming to {series(warming)}." }
+  text
+}
+
+pub fn origins(bird: Bird) -> List<Text> {
+  var lines = List<Text>()
+  for memory in bird.mind.memories {
+    if memory.is_own { continue }
+    lines.push(memory.saying.phrase.quoted())
+    for step in memory.saying.history { lines.push("  Day {step.day}: {tell(step)}") }
+  }
+
+  if lines.is_empty() { ["{bird.guest.called} knows no stray phrases."] } else { lines }
+}
+
+fn tell(step: Step) -> Text {
+  who = step.bird.called
+  said = step.phrase.quoted()
+  match step.source {
+    :home => "{who} arrived knowing {said}"
+    :lesson => "{who} heard you teach {said}"
+    :radio => "{who} heard the radio say {said}"
+    :companion(other) => "{who} copied {other.called}'s {said}"
+    :splice(splice) => "{who} spliced two at \"{splice.word()}\" to make {said}"
+  }
+}
+
+pub fn bookings(house: House) -> List<Text> {
+  var rows: List<List<Text>> = [["Bird", "Owner", "Stay"]]
+  for booking in house.diary.bookings.sorted_by(booking => booking.leaves) {
+    rows.push([booking.guest.called, booking.guest.owner().name, narration.dates(booking)])
+  }
+
+  reputation = house.diary.reputation
+  table_lines(rows) + [
+    "At {tenths(reputation)} stars, you can keep up {diary.demand(reputation)} bookings at once.",
+  ]
+}
+
+pub fn rules() -> List<Text> {
+  paragraphs: List<Text> = [
+    """
+      A bird hears all that's said in its room, lessons included. It copies the roommates that it
+      admires, which the house's table marks with "!". Some it admires on sight, and the rest after
+      {days_to_admire} days together, though that wears off while they're apart.
+      """,
+    """
+      A phrase grows stronger when it gets a reaction, and fades on any day when it doesn't. A stray,
+      marked "*" in the chatter, is one that the bird didn't bring from home.
+      """,
+    """
+      At pickup, a bird says each firm phrase ({mind.firm} or more), and a shaky one only by chance.
+      The owner holds strays and missing phrases against you, and a word that they can't abide most
+      of all. Their stars make your reputation, which brings the bookings.
+      """,
+    """
+      Company and toys cheer a bird. Solitude, covers and changing rooms upset it. A sulking bird
+      talks less, and holds back about half of its recital.
+      """,
+  ]
+
+  paragraphs.flat_map(paragraph => wrap(paragraph.replace("\n", " ")) + [""])
+    + Room.all.map(room => "  {room.name.pad_end(9)}{room.note}")
+    + Toy.all.map(toy => "  {toy.name.pad_end(9)}{toy.effect}")
 }
 
 pub fn closing(house: House) -> List<Text> {

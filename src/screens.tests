@@ -1,0 +1,54 @@
+import ./cast
+
+// With seed 3, cages 1 to 4 hold Captain, Aspirin, Button and Doom.
+fn after_days(days: Int) -> House {
+  var house = House(3)
+  for _ in 0..days { _ = house.play_day() }
+  house
+}
+
+fn House.guest(self, guest: cast.Guest) -> Bird { @bird(guest) else panic("it's here") }
+
+test "the table shows each cage, and marks the idols that are in earshot" {
+  var house = after_days(0)
+  house.arrange(:captain, :cover)
+  house.arrange(:captain, :set_toy(:bell))
+  expect board(house).first_items(6) == [
+    "Cage       Bird     Leaves  Firm  Strays  Notes         Admires",
+    "1 parlor   Captain  day 7   4/4   0       covered bell",
+    "2 parlor   Aspirin  day 7   4/4   0",
+    "3 parlor   Button   day 12  4/4   0                     Aspirin! Doom",
+    "4 kitchen  Doom     day 11  4/4   0                     Aspirin",
+    "5 kitchen  -",
+  ]
+}
+
+test "a look shows the owner's wishes, the bird's idols and each phrase's strength" {
+  house = after_days(1)
+  lines = look(house, house.guest(:captain))
+  expect lines[2].starts_with(`  Can't abide "police", "arrest" or "court". Would love`)
+  expect lines.join(" ").contains("Warming to Aspirin (2 days to")
+  expect lines.has(`  ########..  74 firm  "Hand over the rum!"`)
+  expect gauge(49, "x") == "  #####.....  49 shaky x"
+    and gauge(0, "x") == "  ..........   0 gone  x"
+}
+
+test "a trace follows a stray back through a copy and a splice to where its words began" {
+  house = after_days(6)
+  story = """
+    "Take off your liver."
+      Day 1: Aspirin arrived knowing "Take off your trousers and cough."
+      Day 1: Aspirin arrived knowing "I am afraid it is your liver."
+      Day 1: Aspirin spliced two at "your" to make "Take off your liver."
+      Day 5: Button copied Aspirin's "Take off your liver."
+    """
+
+  expect origins(house.guest(:button)).join("\n").contains(story)
+  expect origins(house.guest(:doom)) == ["Doom knows no stray phrases."]
+}
+
+test "the diary lists the birds on their way too" {
+  expect bookings(after_days(1)).has("Lotus    Willow          days 3 to 12")
+}
+
+test "the rules fit the screen" { expect rules().all(line => line.size <= prose.line_width) }
