@@ -1,5 +1,8 @@
 // These tests run the real main on a simulated machine.
+import random
 import server/scenarios { becomes_true, run_command, start_command }
+import ./audit { audit }
+import ./cast { Guest }
 
 fn with_game(scene: fn()) { scenarios.run(main, autostart: false, scene) }
 
@@ -35,4 +38,39 @@ test "each line is answered as it arrives, in whole lines" with scenarios {
 
 test "a seed has to be a number" with scenarios {
   with_game(() => { expect run_command("--seed polly").exit_code == 2 })
+}
+
+// A season of orders given at random, many of them for birds that aren't here.
+fn careless_season(seed: Int) -> Text {
+  lessons = ["the sea is my shepherd", "Amen to you, my dear!", "rum", "Mind the gap."]
+  var rng = random.new(seed), input = ""
+  for _ in 0..35 {
+    for _ in 0..rng.below(12) {
+      name = Guest.all[rng.below(Guest.all.size)].name
+      input += match rng.below(9) {
+        0 | 1 => "move {name} {rng.between(1, 8)}\n"
+        2 => "cover {name}\n"
+        3 | 4 => "uncover {name}\n"
+        5 => "toy {name} {["mirror", "bell", "puzzle", "none"][rng.below(4)]}\n"
+        6 => "teach {name} {lessons[rng.below(lessons.size)]}\n"
+        7 => "drill {name}\n"
+        else => "cancel {name}\n"
+      }
+    }
+
+    input += "house\nnext\n"
+  }
+
+  input
+}
+
+test "a whole season's transcript keeps the rules" with scenarios {
+  set_time_limit(120s)
+  seed = each(0..40)
+  with_game(() => {
+    season = run_command("--seed {seed}", input: careless_season(seed))
+    expect season.exit_code == 0
+    found = audit(season.stdout)
+    expect found.pickups >= 8 and found.copies > 0 and found.splices > 0
+  })
 }

@@ -1,0 +1,169 @@
+// Checks the game's rules against nothing but what it prints. It's written from the spec's words,
+// and calls none of the game's code.
+
+// A phrase's words, in lower case and without punctuation.
+type Words = List<Text>
+
+type Boarder {
+  home: List<Words> = [],
+  knows: List<Words> = [],
+  could_hear: Set<Text> = Set(),
+  room: Text = "",
+  is_covered: Bool = false,
+  idols: List<Text> = [],
+}
+
+pub type Audit {
+  boarders: Map<Text, Boarder> = Map(),
+  subject: Text = "",  // This is the bird that's arriving or being picked up.
+  room: Text = "",
+  recital: List<Words> = [],
+  missed: List<Words> = [],
+  part: Part = :morning,
+  pub readonly splices: Int = 0,
+  pub readonly copies: Int = 0,
+  pub readonly pickups: Int = 0,
+}
+
+type Part = morning | chatter | pickup | night
+
+// The transcript has to show the table of cages after each day's last order.
+pub fn audit(transcript: Str) -> Audit {
+  var audit = Audit {}
+  for line in transcript.replace("\n        (", " (").lines() { audit.read_line(line) }
+  audit
+}
+
+fn between(text: Str, before: Str, after: Str) -> Str {
+  (_, some(rest)) = text.cut_text(before) else panic("no {before} in {text}")
+  rest.cut_text(after).0
+}
+
+fn first_quote(line: Str) -> Words {
+  between(line, "\"", "\"").words().map(word => word.trim_chars(punctuation).lower_ascii())
+}
+
+const punctuation = ascii_set(".,!?")
+
+fn Audit.boarder(self, name: Str) -> edit Boarder {
+  @boarders.get(name) else panic("{name} isn't in the house")
+}
+
+fn Audit.read_line(edit self, line: Str) {
+  if line.starts_with("===") {
+    @part = if line.contains("overheard") { :chatter } else { :morning }
+  } else if line.starts_with("--- ") {
+    @part = :pickup
+    @subject = between(line, "comes for ", ",")
+    @recital = []
+    @missed = []
+  } else if line == "Overnight" {
+    @part = :night
+  } else if not line.is_empty() and not line.contains("phones to book") {
+    match @part {
+      :morning => @read_morning(line)
+      :chatter => @read_chatter(line)
+      :pickup => @read_pickup(line)
+      :night => {
+        name = line.trim().cut(' ').0
+        @boarder(name).knows.retain(known => known != first_quote(line))
+      }
+    }
+  }
+}
+
+fn Audit.read_morning(edit self, line: Str) {
+  cells = line.words().list()
+  if line.contains(", leaves ") {
+    @subject = between(line, ", leaves ", " ")
+    expect not @boarders.has(@subject)
+    @boarders[@subject] = Boarder {}
+  } else if line.starts_with("    \"") {
+    edit boarder = @boarder(@subject)
+    boarder.home.push(first_quote(line))
+    boarder.knows.push(first_quote(line))
+  } else if cells is [_, "parlor" | "kitchen" | "attic", name, ..] and name != "-" {
+    edit boarder = @boarder(name)
+    boarder.room = cells[1]
+    boarder.is_covered = cells.has("covered")
+    boarder.idols = cells.filter_map(cell => cell.strip_suffix("!")).map(idol => copy idol)
+  }
+}
+
+fn Boarder.is_awake_in(self, room: Str) -> Bool { @room == room and not @is_covered }
+
+fn Boarder.check_says(self, said: Words) {
+  for word in said {
+    expect @could_hear.has(word) or @home.any(own => own.has(word))
+  }
+
+  expect @knows.has(said)
+}
+
+// Whether the phrase begins as one that the bird knows, and ends as another, with this word in
+// both.
+fn Boarder.could_splice(self, said: Words, joint: Str) -> Bool {
+  for at, word in said {
+    begins = @knows.any(known => known.first_items(at + 1) == said[..at + 1])
+    ends = @knows.any(known => known.last_items(said.size - at) == said[at..])
+    if word == joint and begins and ends { return true }
+  }
+
+  false
+}
+
+fn Audit.read_chatter(edit self, line: Str) {
+  if line.strip_prefix("In the ") is some(room) { @room = room }
+  if not line.starts_with(" ") or not line.contains(": \"") { return }
+
+  speaker = line[4..].cut(':').0
+  said = first_quote(line)
+  is_bird = speaker != "The radio" and not speaker.starts_with("You, to ")
+  if is_bird {
+    if line.contains("newly spliced at") {
+      expect @boarder(speaker).could_splice(said, between(line, "spliced at \"", "\""))
+      @boarder(speaker).knows.push(said)
+      @splices += 1
+    }
+
+    expect @boarder(speaker).is_awake_in(@room)
+    expect line.starts_with("  *") == not @boarder(speaker).home.has(said)
+    @boarder(speaker).check_says(said)
+  }
+
+  aside = line.cut_text("\" (").1 else ""
+  for name in @boarders.keys() {
+    edit listener = @boarder(name)
+    if not listener.is_awake_in(@room) { expect not aside.contains(name) }
+    if listener.is_awake_in(@room) and name != speaker { listener.could_hear.extend(said) }
+    if aside.contains("{name} earns a peanut") { listener.knows.push(said) }
+    if aside.contains("{name} COPIES") {
+      expect not is_bird or listener.idols.has(speaker)
+      listener.knows.push(said)
+      @copies += 1
+    }
+  }
+}
+
+fn Audit.read_pickup(edit self, line: Str) {
+  boarder = @boarder(@subject)
+  if line.starts_with("    {@subject}: ") {
+    boarder.check_says(first_quote(line))
+    @recital.push(first_quote(line))
+  } else if line.starts_with("        ") {
+    said = @recital.last() else panic("an owner reacted before the bird spoke")
+    is_pleased = ["beams", "nods", "mouths", "tear"].any(sign => line.contains(sign))
+    expect is_pleased == boarder.home.has(said)
+    if line.contains("turns purple") { expect said.has(first_quote(line)[0]) }
+  } else if line.contains("waits in vain") {
+    @missed.push(first_quote(line))
+  } else if line.contains(" pays ") {
+    expect @missed == boarder.home.filter(own => not @recital.has(own))
+    if @missed.is_empty() and @recital.size == boarder.home.size {
+      expect line.starts_with("  5 stars.") and line.contains("tips £40 ")
+    }
+
+    _ = @boarders.swap_remove(@subject)
+    @pickups += 1
+  }
+}
