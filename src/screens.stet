@@ -216,9 +216,9 @@ pub fn closing(house: House) -> List<Text> {
   lines
 }
 
-fn rank(takings: Int) -> Str {
-  if takings >= 1500 { return "The town calls you the Parrot Whisperer." }
-  if takings >= 1200 { return "Yours is a most respectable establishment." }
-  if takings >= 800 { return "People say that you mean well." }
+pub fn rank(takings: Int) -> Str {
+  if takings >= 1350 { return "The town calls you the Parrot Whisperer." }
+  if takings >= 1000 { return "Yours is a most respectable establishment." }
+  if takings >= 750 { return "People say that you mean well." }
   "The town is still repeating what its parrots said."
 }
