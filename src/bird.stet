@@ -38,6 +38,14 @@ pub fn Bird.new(guest: Guest, cage: Cage, day: Int) -> Bird {
 
 pub fn Bird.room(self) -> Room { room_of(@cage) }
 pub fn Bird.is_awake_in(self, room: Room) -> Bool { not @is_covered and @room() == room }
+
+pub spec fn Bird.is_placed_like(self, other: Bird) -> Bool {
+  @guest == other.guest
+    and @cage == other.cage
+    and @is_covered == other.is_covered
+    and @mind.arrived_with == other.mind.arrived_with
+}
+
 pub fn Bird.is_sulking(self) -> Bool { @mood <= 3 }
 
 // How many more days together it would take for this bird to admire the other.
@@ -62,7 +70,7 @@ pub fn Bird.hear(edit self, sound: Sound, day: Int, edit rng: Rng) -> Response? 
   }
 
   // It takes in no word but the sound's.
-  claim @mind.arrived_with == old @mind.arrived_with
+  claim @is_placed_like(old self)
   claim every word in @mind.heard {
     (old @mind.heard).has(word) or sound.saying.phrase.words.has(word)
   }

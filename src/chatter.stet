@@ -2,6 +2,7 @@
 import random { Rng }
 import ./bird { Bird, Response, Sound }
 import ./cast { Guest }
+import ./fittings { room_of }
 import ./mind { Saying, Splice }
 import ./phrase
 
@@ -25,10 +26,38 @@ pub data Remark {
 
 type Turn = lesson(bird: Size) | radio | speech(bird: Size)
 
+// The bird is still where it was, and has heard nothing new but these sounds from its own room.
+spec fn heard_only(was: Bird, now: Bird, remarks: [Remark]) -> Bool {
+  now.is_placed_like(was) and every word in now.mind.heard {
+    was.mind.heard.has(word) or any remark in remarks {
+      not was.is_covered
+        and room_of(was.cage) == remark.sound.room
+        and remark.sound.saying.phrase.words.has(word)
+    }
+  }
+}
+
+// If it's a bird's remark, that bird is in the room, and arrived with or has heard each word.
+spec fn is_traceable(remark: Remark, birds: [Bird]) -> Bool {
+  if remark.sound.voice is :bird(speaker) {
+    any bird in birds {
+      bird.guest == speaker
+        and room_of(bird.cage) == remark.sound.room
+        and mind.traces_back(remark.sound.saying.phrase, bird.mind.arrived_with, bird.mind.heard)
+    }
+  } else {
+    true
+  }
+}
+
 // Plays one day, and returns all that was said, in order.
 pub fn talk(edit birds: [Bird], day: Int, edit rng: Rng) -> List<Remark> {
+  claim every at, bird in birds { heard_only((old birds)[at], bird, result) }
+
   var remarks = List<Remark>()
   for turn in plan_turns(birds, edit rng) {
+    invariant every at, bird in birds { heard_only((old birds)[at], bird, remarks) }
+
     if take_turn(edit birds, turn, day, edit rng) is some(remark) { remarks.push(remark) }
   }
 
@@ -49,6 +78,12 @@ fn plan_turns(birds: [Bird], edit rng: Rng) -> List<Turn> {
 }
 
 fn take_turn(edit birds: [Bird], turn: Turn, day: Int, edit rng: Rng) -> Remark? {
+  claim every at, bird in birds {
+    heard_only((old birds)[at], bird, if result is some(remark) { [remark] } else { [] })
+  }
+
+  claim if result is some(remark) { is_traceable(remark, old birds) }
+
   match turn {
     :lesson(at) => {
       saying = Saying { phrase: try birds[at].lesson }
@@ -78,6 +113,9 @@ fn speak(edit birds: [Bird], at: Size, day: Int, edit rng: Rng) -> Remark? {
 
 // Offers a sound to every bird but its speaker. Each knows whether it's in earshot.
 fn air(edit birds: [Bird], sound: Sound, day: Int, edit rng: Rng) -> Remark {
+  claim result.sound == sound
+  claim every at, bird in birds { heard_only((old birds)[at], bird, [result]) }
+
   var responses = List<(Guest, Response)>()
   for edit bird in birds {
     if sound.voice == :bird(bird.guest) { continue }
