@@ -134,6 +134,8 @@ pub fn Bird.enjoy_reaction(edit self, said: Phrase) { @mind.reward(said, :reacti
 
 // Ends the day, given the birds that were awake with this one. Returns what it has forgotten.
 pub fn Bird.sleep(edit self, company: [Guest]) -> List<mind.Memory> {
+  claim @is_placed_like(old self) and identical(@mind.heard, old @mind.heard)
+
   @mood = (@mood + @mood_change(company)).clamp(0, 10)
   @slept_in = @room()
   for other in Guest.all {

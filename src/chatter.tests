@@ -56,3 +56,32 @@ test "birds who admire each other trade phrases and splice them" {
   expect remarks.any(remark => remark.responses.any(((_, response)) => response == :copies))
   expect remarks.any(remark => remark.splice is not none)
 }
+
+// Whether the phrase earned this bird a reaction, from a companion, the mirror or the keeper.
+fn got_reaction(guest: Guest, said: phrase.Phrase, remarks: [Remark]) -> Bool {
+  remarks.filter(remark => remark.sound.saying.phrase.sounds_like(said)).any(remark => {
+    said_it_back = remark.responses.has((guest, :copies)) or remark.responses.has((guest, :echoes))
+    match remark.sound.voice {
+      :bird(speaker) if speaker == guest => remark.is_mirrored or not remark.responses.is_empty()
+      :bird(_) => said_it_back
+      :lesson(pupil) => pupil == guest
+      :radio => false
+    }
+  })
+}
+
+test "a phrase fades overnight exactly when it got no reaction" (seed: Int, toy: fittings.Toy?) {
+  var birds = [Bird(:polly, 4, 1), Bird(:captain, 5, 1), Bird(:deacon, 6, 1)]
+  birds[0].toy = toy
+  birds[1].lesson = known("Time for the rum!")
+  _ = live(edit birds, 4, seed)
+
+  before = copy birds
+  remarks = live(edit birds, 1, seed)
+  for at, bird in before {
+    for memory in bird.mind.memories {
+      has_faded = birds[at].mind.strength_of(memory.saying.phrase) < memory.strength
+      expect has_faded != got_reaction(bird.guest, memory.saying.phrase, remarks)
+    }
+  }
+}

@@ -23,6 +23,10 @@ pub type House {
   pub readonly departures: List<Departure> = [],
   rng: Rng,
 }
+  // No two birds share a cage.
+  claim every i, bird in @birds {
+    every j in 0..i { @birds[j].cage != bird.cage }
+  }
 
 // What happened from one morning to the next, in order.
 pub data DayReport {
@@ -157,6 +161,11 @@ fn House.check_out(edit self) -> List<Departure> {
 }
 
 fn send_home(bird: Bird, booking: Booking, edit rng: Rng) -> Departure {
+  // The owner reacts only to phrases that the bird knows, whose words it brought or has heard.
+  claim every (said, _) in result.verdict.reactions {
+    bird.mind.knows(said) and mind.traces_back(said, bird.mind.arrived_with, bird.mind.heard)
+  }
+
   recital = bird.mind.recite(bird.is_sulking(), edit rng)
   verdict = pickup.judge(booking.expectations(), recital)
   Departure { booking, was_sulking: bird.is_sulking(), verdict }
