@@ -7,3 +7,9 @@ yes next | head -n 35 > days
 cat days | "$PROGRAM" --seed 1 > second
 cmp first second
 grep -q 'The season is over' first
+
+# A phrase has no length limit. This one has 20,000 words, and is loose in the house all season.
+awk 'BEGIN { printf "teach captain"; for (i = 0; i < 10000; i++) printf " your w%d", i; print "" }' > long
+cat long days | "$PROGRAM" --seed 3 > third
+grep -q '^  \* Captain: "your w0 your w1 .* your w9999"' third
+grep -q 'The season is over' third
