@@ -129,7 +129,7 @@ fn give_order<E>(
   var lines = List<Text>()
   for at, now in house.birds {
     setup = screens.setup(now)
-    if now.guest == bird.guest or setup != screens.setup(before[at]) { lines.push(setup) }
+    if now.guest == bird.guest or setup != screens.setup(before[at]) { lines += setup }
   }
 
   Reply { lines }

@@ -19,7 +19,7 @@ test "an order is confirmed for each bird that it changes" {
 test "any phrase can be taught, and a lesson can be called off" {
   var house = opening()
   expect house.type_line("teach captain Où est la Mer? 🌊")
-    == [`Captain is in cage 1 in the parlor. Today's lesson: "Où est la Mer? 🌊"`]
+    == ["Captain is in cage 1 in the parlor.", `  Today's lesson: "Où est la Mer? 🌊"`]
   _ = house.type_line("teach doom Cheer up")
   expect house.type_line("cancel doom") == ["Doom is in cage 4 in the kitchen."]
 

@@ -74,12 +74,13 @@ fn bird_cells(house: House, bird: Bird) -> List<Text> {
   ]
 }
 
-// All that the keeper has arranged for a bird, in a sentence.
-pub fn setup(bird: Bird) -> Text {
+// All that the keeper has arranged for a bird.
+pub fn setup(bird: Bird) -> List<Text> {
   var line = "{bird.guest.called} is in cage {bird.cage} in the {bird.room().name}"
   if bird.is_covered { line += ", covered" }
   if bird.toy is some(toy) { line += ", with the {toy.name}" }
-  line + if bird.lesson is some(lesson) { ". Today's lesson: {lesson.quoted()}" } else { "." }
+  lesson = bird.lesson else return ["{line}."]
+  ["{line}.", "  Today's lesson: {lesson.quoted()}"]
 }
 
 fn mood_word(bird: Bird) -> Text {
@@ -89,11 +90,10 @@ fn mood_word(bird: Bird) -> Text {
 pub fn look(house: House, bird: Bird) -> List<Text> {
   booking = house.booking(bird)
   owner = bird.guest.owner()
-  var lines: List<Text> = [
-    setup(bird),
-    "  Mood: {bird.mood}/10, {mood_word(bird)}. {owner.name} comes on day {booking.leaves}.",
-  ]
-
+  var lines = setup(bird)
+  lines.push(
+    "  Mood: {bird.mood}/10, {mood_word(bird)}. {owner.name} comes on day {booking.leaves}."
+  )
   lines += narration.owner_notes(booking)
   lines += wrap(admiration(house, bird), 2)
   lines.push("From home")
@@ -136,7 +136,7 @@ pub fn origins(bird: Bird) -> List<Text> {
   for memory in bird.mind.memories {
     if memory.is_own { continue }
     lines.push(memory.saying.phrase.quoted())
-    for step in memory.saying.history { lines.push("  Day {step.day}: {tell(step)}") }
+    for step in memory.saying.history { lines += wrap("Day {step.day}: {tell(step)}", 2) }
   }
 
   if lines.is_empty() { ["{bird.guest.called} knows no stray phrases."] } else { lines }
