@@ -16,3 +16,26 @@
    fade that night.
 6. Every bird has a cage to itself, and goes home once, on the promised day, after a week or two.
 7. An order that's refused changes nothing.
+
+## Other rules
+The game's `rules` and `help` commands give the rest.
+- Phrases are compared by their words, without capitals or the punctuation around each word. A word
+  that's all marks, such as an emoji, is a word too.
+- A lesson may be of any length and in any script, but can't be blank or have control characters.
+- Each source of a splice adds at least one word besides the shared one.
+- Orders take effect when the day is played, and can be changed until then. Cages, covers and toys
+  stay as they are from day to day, and lessons don't.
+- There are two lessons a day, at most one for a bird, and one of each toy. Covering a bird calls
+  off its lesson.
+- Roommates may copy a lesson, and birds in the kitchen the radio, whomever they admire.
+- A bird's name may be shortened to any start that fits only one bird in the house.
+- An arrival gets the first free cage. Pickup is in the evening, after the day's chatter, and a
+  covered bird recites like any other.
+- The fee is £3 a day, whatever the recital. A recital starts at 100 points, loses 20 for a missing
+  phrase, 15 for a stray and 35 for a stray with a sore word, and gains 25 for a granted wish. The
+  tip is £40 for each 100 points, rounded down.
+- Two to five stars take 30, 55, 80 and 100 points. Each review moves the reputation a third of the
+  way toward it. An owner who gives one or two stars never books again.
+- A bird that comes back arrives with its original vocabulary.
+- The season ends when the last booked bird goes home, on day 35 at the latest. Quitting, or the end
+  of the input, closes the books without the birds that are still boarding.
