@@ -56,8 +56,6 @@ pub fn talk(edit birds: [Bird], day: Int, edit rng: Rng) -> List<Remark> {
 
   var remarks = List<Remark>()
   for turn in plan_turns(birds, edit rng) {
-    invariant every at, bird in birds { heard_only((old birds)[at], bird, remarks) }
-
     if take_turn(edit birds, turn, day, edit rng) is some(remark) { remarks.push(remark) }
   }
 

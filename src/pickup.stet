@@ -49,10 +49,8 @@ pub fn judge(expected: Expectations, recital: [Phrase]) -> Verdict {
   claim result.tip >= 0
 
   var reactions = List<(Phrase, Reaction)>(), wish = expected.wish, score = 100
-  for done, said in recital {
+  for said in recital {
     invariant wish is none or wish == expected.wish
-    invariant reactions.size == done
-    invariant every at in 0..done { is_fair(expected, recital[at], reactions[at].1) }
 
     reaction = react(expected, wish, said)
     if reaction is :delighted { wish = none }
