@@ -26,15 +26,18 @@ pub data Remark {
 
 type Turn = lesson(bird: Size) | radio | speech(bird: Size)
 
-// The bird is still where it was, and has heard nothing new but these sounds from its own room.
+// The bird is still where it was, and all that's added to what it had heard is from those of these
+// remarks that were made in its own room.
 spec fn heard_only(was: Bird, now: Bird, remarks: [Remark]) -> Bool {
-  now.is_placed_like(was) and every word in now.mind.heard {
-    was.mind.heard.has(word) or any remark in remarks {
-      not was.is_covered
-        and room_of(was.cage) == remark.sound.room
-        and remark.sound.saying.phrase.words.has(word)
+  now.is_placed_like(was)
+    and now.mind.heard.has_all(was.mind.heard)
+    and every word in now.mind.heard {
+      was.mind.heard.has(word) or any remark in remarks {
+        not was.is_covered
+          and room_of(was.cage) == remark.sound.room
+          and remark.sound.saying.phrase.words.has(word)
+      }
     }
-  }
 }
 
 // If it's a bird's remark, that bird is in the room, and arrived with or has heard each word.
@@ -53,6 +56,7 @@ spec fn is_traceable(remark: Remark, birds: [Bird]) -> Bool {
 // Plays one day, and returns all that was said, in order.
 pub fn talk(edit birds: [Bird], day: Int, edit rng: Rng) -> List<Remark> {
   claim every at, bird in birds { heard_only((old birds)[at], bird, result) }
+  claim every remark in result { is_traceable(remark, birds) }
 
   var remarks = List<Remark>()
   for turn in plan_turns(birds, edit rng) {
