@@ -8,6 +8,8 @@ pub type Word = Text
 // `written` has each of the words as it's printed.
 pub type Phrase { pub readonly words: List<Word>, written: List<Text> }
   where words.size == written.size
+  // What the player reads is what the birds hear, word for word.
+  claim every at, word in @words { word == as_heard(@written[at]) }
 
 pub table Unsayable  | message: Str {
   blank              | "A phrase needs at least one word."
@@ -89,10 +91,16 @@ pub fn splice(first: Phrase, second: Phrase, joint: Joint) -> Phrase {
   claim result.words[joint.leave..] == second.words[joint.enter..]
   claim every word in result.words { first.words.has(word) or second.words.has(word) }
 
-  // The shared word keeps the capitals that lead up to it, and the punctuation that follows it.
   var written = first.written[..joint.leave] + second.written[joint.enter..]
-  (spelling, _) = unicode.split_suffix_where(first.written[joint.leave], is_mark)
-  (_, marks) = unicode.split_suffix_where(second.written[joint.enter], is_mark)
-  if not spelling.is_empty() { written[joint.leave] = spelling + marks }
+  blended = blend(first.written[joint.leave], second.written[joint.enter])
+  if as_heard(blended) == first.words[joint.leave] { written[joint.leave] = blended }
   Phrase { words: first.words[..joint.leave] + second.words[joint.enter..], written }
+}
+
+// Spells a shared word with the capitals that lead up to it, and the punctuation that follows it.
+// This is only a proposal, which `splice` takes if it still sounds like that word.
+fn blend(leaving: Str, entering: Str) -> Text {
+  (spelling, _) = unicode.split_suffix_where(leaving, is_mark)
+  (_, marks) = unicode.split_suffix_where(entering, is_mark)
+  spelling + marks
 }

@@ -30,6 +30,37 @@ test "a splice joins its sources at the word they share" {
   expect spliced("Hello, sailor!", "This sailor is drunk.") == `"Hello, sailor is drunk."`
 }
 
+test "the shared word is printed with its accents, in any script, and even if it's all marks" {
+  expect spliced("Un CAFÉ, merci", "Le café? Jamais") == `"Un CAFÉ? Jamais"`
+  expect spliced("Un cafe\u{301} noir", "café au lait") == "\"Un cafe\u{301} au lait\""
+  expect spliced("Привет, «Мир» мой", "мир! труд") == `"Привет, «Мир! труд"`
+  expect spliced("Pretty 🦜 here", "One 🦜 more") == `"Pretty 🦜 more"`
+  expect spliced("Un café noir", "The cafe closed") is none
+}
+
+// Ways to write three words, so that generated phrases often share one.
+table Token  | typed: Str     | heard: Str {
+  accented   | "café"         | "café"
+  shouted    | "¡CAFÉ!"       | "café"
+  combining  | "Cafe\u{301}," | "café"
+  unaccented | "cafe"         | "cafe"
+  bracketed  | "(Cafe)"       | "cafe"
+  noise      | "?!"           | "?!"
+}
+
+fn typed(tokens: [Token]) -> Text { tokens.map(token => copy token.typed).join(" ") }
+
+test "a splice prints just the words of its sources" (start: [Token], end: [Token], seed: Int) {
+  first = known("so {typed(start)}")
+  second = known("{typed(end)} then")
+  var rng = random.new(seed)
+  joint = find_joint(first, second, edit rng) else return
+
+  printed = known(splice(first, second, joint).quoted())
+  middle = (start[..joint.leave - 1] + end[joint.enter..]).map(token => copy token.heard)
+  expect printed.words.join(" ") == "so {middle.join(" ")} then"
+}
+
 test "every shared word can be the joint" {
   var seen = Set<Text>()
   for seed in 0..40 { seen.add(spliced("x a b", "b y a z", seed) else "none") }
