@@ -5,6 +5,10 @@
 type Words = List<Text>
 
 type Boarder {
+  arrived: Int,
+  leaves: Int,
+  sore_words: Words,
+  wish: Text?,
   home: List<Words> = [],
   knows: List<Words> = [],
   could_hear: Set<Text> = Set(),
@@ -15,17 +19,22 @@ type Boarder {
 
 pub type Audit {
   boarders: Map<Text, Boarder> = Map(),
-  subject: Text = "",  // This is the bird that's arriving or being picked up.
+  day: Int = 0,
+  arrival: List<Text> = [],  // These are the lines so far about the bird that's arriving.
+  subject: Text = "",        // This is the bird that's being picked up.
   room: Text = "",
   recital: List<Words> = [],
   missed: List<Words> = [],
+  points: Int = 0,
+  takings: Int = 0,
   part: Part = :morning,
   pub readonly splices: Int = 0,
   pub readonly copies: Int = 0,
   pub readonly pickups: Int = 0,
+  pub readonly wishes: Int = 0,
 }
 
-type Part = morning | chatter | pickup | night
+type Part = morning | arrival | chatter | pickup | night | books
 
 // The transcript has to show the table of cages after each day's last order.
 pub fn audit(transcript: Str) -> Audit {
@@ -39,6 +48,10 @@ fn between(text: Str, before: Str, after: Str) -> Str {
   rest.cut_text(after).0
 }
 
+fn number_between(text: Str, before: Str, after: Str) -> Int {
+  between(text, before, after).to_int() else panic("no number after {before} in {text}")
+}
+
 fn first_quote(line: Str) -> Words {
   between(line, "\"", "\"").words().map(word => word.trim_chars(punctuation).lower_ascii())
 }
@@ -50,18 +63,29 @@ fn Audit.boarder(self, name: Str) -> edit Boarder {
 }
 
 fn Audit.read_line(edit self, line: Str) {
-  if line.starts_with("===") {
+  if line == "=== The books ===" {
+    @part = :books
+  } else if line.starts_with("=== Day ") {
     @part = if line.contains("overheard") { :chatter } else { :morning }
+    if @part == :morning { @day += 1 }
   } else if line.starts_with("--- ") {
     @part = :pickup
     @subject = between(line, "comes for ", ",")
     @recital = []
     @missed = []
+    @points = 100
   } else if line == "Overnight" {
     @part = :night
-  } else if not line.is_empty() and not line.contains("phones to book") {
+  } else if line.contains(", leaves ") {
+    @part = :arrival
+    @arrival = [line]
+  } else if line.is_empty() {
+    if @part == :arrival { @admit() }
+  } else if not line.contains("phones to book") {
     match @part {
       :morning => @read_morning(line)
+      :arrival => @arrival.push(line)
+      :books => if line.starts_with("Takings") { expect number_between(line, "£", ".") == @takings }
       :chatter => @read_chatter(line)
       :pickup => @read_pickup(line)
       :night => {
@@ -72,16 +96,30 @@ fn Audit.read_line(edit self, line: Str) {
   }
 }
 
+fn Audit.admit(edit self) {
+  home = @arrival.filter(line => line.starts_with("    \"")).map(line => first_quote(line))
+  story = @arrival.map(line => copy line.trim()).join(" ")
+  name = between(story, ", leaves ", " ")
+  expect not @boarders.has(name)
+  @boarders[name] = Boarder {
+    arrived: @day,
+    leaves: number_between(story, "until day ", "."),
+    sore_words: between(story, "Can't abide ", ".")
+      .words()
+      .filter(word => word != "or")
+      .map(word => first_quote(word)[0]),
+    wish: story.cut_text("Would love").1.map(rest => first_quote(rest)[0]),
+    home,
+    knows: home,
+  }
+
+  @part = :morning
+}
+
 fn Audit.read_morning(edit self, line: Str) {
   cells = line.words().list()
-  if line.contains(", leaves ") {
-    @subject = between(line, ", leaves ", " ")
-    expect not @boarders.has(@subject)
-    @boarders[@subject] = Boarder {}
-  } else if line.starts_with("    \"") {
-    edit boarder = @boarder(@subject)
-    boarder.home.push(first_quote(line))
-    boarder.knows.push(first_quote(line))
+  if line.starts_with("Reputation ") {
+    expect number_between(line, "£", ",") == @takings
   } else if cells is [_, "parlor" | "kitchen" | "attic", name, ..] and name != "-" {
     edit boarder = @boarder(name)
     boarder.room = cells[1]
@@ -146,24 +184,53 @@ fn Audit.read_chatter(edit self, line: Str) {
 }
 
 fn Audit.read_pickup(edit self, line: Str) {
-  boarder = @boarder(@subject)
   if line.starts_with("    {@subject}: ") {
-    boarder.check_says(first_quote(line))
+    @boarder(@subject).check_says(first_quote(line))
     @recital.push(first_quote(line))
   } else if line.starts_with("        ") {
-    said = @recital.last() else panic("an owner reacted before the bird spoke")
-    is_pleased = ["beams", "nods", "mouths", "tear"].any(sign => line.contains(sign))
-    expect is_pleased == boarder.home.has(said)
-    if line.contains("turns purple") { expect said.has(first_quote(line)[0]) }
+    @read_reaction(line)
   } else if line.contains("waits in vain") {
     @missed.push(first_quote(line))
+    @points -= 20
   } else if line.contains(" pays ") {
-    expect @missed == boarder.home.filter(own => not @recital.has(own))
-    if @missed.is_empty() and @recital.size == boarder.home.size {
-      expect line.starts_with("  5 stars.") and line.contains("tips £40 ")
-    }
-
-    _ = @boarders.swap_remove(@subject)
-    @pickups += 1
+    @read_bill(line)
   }
+}
+
+fn Audit.read_reaction(edit self, line: Str) {
+  said = @recital.last() else panic("an owner reacted before the bird spoke")
+  boarder = @boarder(@subject)
+  is_pleased = ["beams", "nods", "mouths", "tear"].any(sign => line.contains(sign))
+  expect is_pleased == boarder.home.has(said)
+  if is_pleased { return }
+
+  is_rude = said.any(word => boarder.sore_words.has(word))
+  is_wished_for = not is_rude and boarder.wish is some(word) and said.has(word)
+  expect line.contains("turns purple") == is_rude and line.contains("claps") == is_wished_for
+  if is_rude {
+    expect said.has(first_quote(line)[0]) and boarder.sore_words.has(first_quote(line)[0])
+    @points -= 35
+  } else if is_wished_for {
+    @boarder(@subject).wish = none
+    @wishes += 1
+    @points += 25
+  } else {
+    @points -= 15
+  }
+}
+
+fn Audit.read_bill(edit self, line: Str) {
+  boarder = @boarders.swap_remove(@subject) else panic("{@subject} isn't in the house")
+  expect @day == boarder.leaves
+  expect @missed == boarder.home.filter(own => not @recital.has(own))
+  if @missed.is_empty() and @recital.size == boarder.home.size {
+    expect line.starts_with("  5 stars.") and line.contains("tips £40 ")
+  }
+
+  stars = 1 + [30, 55, 80, 100].count(needed => @points >= needed)
+  fee = 3 * (@day - boarder.arrived + 1)
+  tip = max(@points, 0) * 40 / 100
+  expect line.starts_with("  {stars} star") and line.contains("pays £{fee}, tips £{tip} ")
+  @takings += fee + tip
+  @pickups += 1
 }

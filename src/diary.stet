@@ -22,6 +22,8 @@ pub type Booking {
   claim 7 <= @leaves - @arrives + 1 <= 14 and @leaves <= last_day
 
 pub fn Booking.expectations(self) -> Expectations {
+  claim result.vocabulary == @guest.vocabulary() and result.sore_words == @guest.owner().sore_words
+
   owner = @guest.owner()
   wish = if @has_wish { owner.fond_word } else { none }
   Expectations { vocabulary: @guest.vocabulary(), sore_words: owner.sore_words, wish }

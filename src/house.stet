@@ -12,7 +12,17 @@ import ./pickup { Verdict }
 pub const fee_per_day = 3
 pub const lessons_per_day = 2
 
-pub data Departure { booking: Booking, was_sulking: Bool, verdict: Verdict }
+pub type Departure {
+  pub readonly booking: Booking,
+  pub readonly was_sulking: Bool,
+  pub readonly verdict: Verdict,
+}
+  // The reactions, the stars and the tip depend on the booking and the recital, and nothing else.
+  claim @verdict == pickup.judge(@booking.expectations(), @verdict.recital())
+
+pub fn Departure.new(booking: Booking, was_sulking: Bool, recital: [Phrase]) -> Departure {
+  Departure { booking, was_sulking, verdict: pickup.judge(booking.expectations(), recital) }
+}
 
 pub fn Departure.fee(self) -> Int { (@booking.leaves - @booking.arrives + 1) * fee_per_day }
 
@@ -47,7 +57,14 @@ pub fn House.new(seed: Int) -> House {
 
 pub fn House.is_season_over(self) -> Bool { @diary.bookings.is_empty() }
 
-pub fn House.takings(self) -> Int { @departures.sum(stay => stay.fee() + stay.verdict.tip) }
+pub fn House.takings(self) -> Int {
+  // Each stay brings in £3 a day, and its tip.
+  claim result == @departures.sum(
+    stay => 3 * (stay.booking.leaves - stay.booking.arrives + 1) + stay.verdict.tip
+  )
+
+  @departures.sum(stay => stay.fee() + stay.verdict.tip)
+}
 
 pub fn House.bird(self, guest: Guest) -> read Bird? {
   @birds.first_where(bird => bird.guest == guest)
@@ -166,7 +183,5 @@ fn send_home(bird: Bird, booking: Booking, edit rng: Rng) -> Departure {
     bird.mind.knows(said) and mind.traces_back(said, bird.mind.arrived_with, bird.mind.heard)
   }
 
-  recital = bird.mind.recite(bird.is_sulking(), edit rng)
-  verdict = pickup.judge(booking.expectations(), recital)
-  Departure { booking, was_sulking: bird.is_sulking(), verdict }
+  Departure(booking, bird.is_sulking(), bird.mind.recite(bird.is_sulking(), edit rng))
 }

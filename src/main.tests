@@ -74,3 +74,12 @@ test "a whole season's transcript keeps the rules" with scenarios {
     expect found.pickups >= 8 and found.copies > 0 and found.splices > 0
   })
 }
+
+test "a transcript in which a wish is granted keeps the rules" with scenarios {
+  with_game(() => {
+    last_days =
+      "teach captain The sea, the sea!\nhouse\nnext\nteach captain Sea legs\nhouse\nnext\n"
+    found = audit(run_command("--seed 3", input: "next\n".repeat(5) + last_days).stdout)
+    expect found.pickups == 2 and found.wishes == 1
+  })
+}

@@ -34,8 +34,7 @@ test "a pickup shows each line with its reaction, what was missed, and the bill"
   booking = house.House(0).diary.bookings[0]
   expect booking.guest == :polly
   recital = [known("Give us a kiss, dear."), known("Polly wants a divorce.")]
-  verdict = pickup.judge(booking.expectations(), recital)
-  departure = Departure { booking, was_sulking: true, verdict }
+  departure = Departure(booking, true, recital)
   expect pickup_scene(departure) == [
     "",
     "--- Granny Moss comes for Polly, who is sulking ---",

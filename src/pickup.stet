@@ -25,6 +25,9 @@ pub data Verdict {
   tip: Int,
 }
 
+// All that the bird said, in order.
+pub fn Verdict.recital(self) -> List<Phrase> { @reactions.map(((said, _)) => said) }
+
 spec fn includes(phrases: [Phrase], wanted: Phrase) -> Bool {
   any other in phrases { other.words == wanted.words }
 }
@@ -38,7 +41,17 @@ pub fn judge(expected: Expectations, recital: [Phrase]) -> Verdict {
 
   // The owner misses exactly the phrases from home that weren't said.
   claim every own in result.missed { expected.vocabulary.has(own) and not includes(recital, own) }
+  claim result.missed.size == expected.vocabulary.count(own => not includes(recital, own))
   claim every own in expected.vocabulary { includes(recital, own) or result.missed.has(own) }
+
+  // A wish is granted once, if any phrase in the recital grants it.
+  claim delights(result.reactions)
+    == if any said in recital { grants_wish(expected, said) } { 1 } else { 0 }
+
+  // The stars and the tip follow from those reactions and the missing phrases.
+  spec earned = score_of(result.reactions) - 20 * result.missed.size
+  claim result.stars == 1 + [30, 55, 80, 100].count(needed => earned >= needed)
+  claim result.tip == max(earned, 0) * 40 / 100
 
   // The same vocabulary back earns the full tip, and a bad recital never costs the keeper money.
   claim if result.missed.is_empty()
@@ -49,8 +62,11 @@ pub fn judge(expected: Expectations, recital: [Phrase]) -> Verdict {
   claim result.tip >= 0
 
   var reactions = List<(Phrase, Reaction)>(), wish = expected.wish, score = 100
-  for said in recital {
+  for at, said in recital {
     invariant wish is none or wish == expected.wish
+    invariant score == score_of(reactions)
+    invariant delights(reactions) == if wish == expected.wish { 0 } else { 1 }
+    invariant (wish != expected.wish) == any i in 0..at { grants_wish(expected, recital[i]) }
 
     reaction = react(expected, wish, said)
     if reaction is :delighted { wish = none }
@@ -66,9 +82,33 @@ pub fn judge(expected: Expectations, recital: [Phrase]) -> Verdict {
 spec fn is_fair(expected: Expectations, said: Phrase, reaction: Reaction) -> Bool {
   (reaction is :familiar) == includes(expected.vocabulary, said) and match reaction {
     :scandalized(word) => said.words.has(word) and expected.sore_words.has(word)
-    :delighted => expected.wish is some(word) and said.words.has(word)
-    :familiar | :puzzled => true
+    :delighted => grants_wish(expected, said)
+    :puzzled => is_polite(expected, said)
+    :familiar => true
   }
+}
+
+spec fn is_polite(expected: Expectations, said: Phrase) -> Bool {
+  every word in said.words { not expected.sore_words.has(word) }
+}
+
+spec fn grants_wish(expected: Expectations, said: Phrase) -> Bool {
+  expected.wish is some(word)
+    and said.words.has(word)
+    and is_polite(expected, said)
+    and not includes(expected.vocabulary, said)
+}
+
+spec fn delights(reactions: [(Phrase, Reaction)]) -> Int {
+  reactions.count(((_, reaction)) => reaction is :delighted)
+}
+
+// The amounts are written out as NOTES.md gives them, so that a slip in a constant is caught.
+spec fn score_of(reactions: [(Phrase, Reaction)]) -> Int {
+  100
+    + 25 * delights(reactions)
+    - 15 * reactions.count(((_, reaction)) => reaction is :puzzled)
+    - 35 * reactions.count(((_, reaction)) => reaction is :scandalized(_))
 }
 
 fn react(expected: Expectations, wish: Word?, said: Phrase) -> Reaction {
