@@ -27,6 +27,9 @@ pub type Audit {
   missed: List<Words> = [],
   points: Int = 0,
   takings: Int = 0,
+  reputation: Int = 30,  // This is in tenths of a star.
+  put_off: Set<Text> = Set(),
+  promised: Map<Text, (Int, Int)> = Map(),  // These are the first and last days of stays to come.
   part: Part = :morning,
   pub readonly splices: Int = 0,
   pub readonly copies: Int = 0,
@@ -81,7 +84,9 @@ fn Audit.read_line(edit self, line: Str) {
     @arrival = [line]
   } else if line.is_empty() {
     if @part == :arrival { @admit() }
-  } else if not line.contains("phones to book") {
+  } else if line.contains("phones to book") {
+    @read_call(line)
+  } else {
     match @part {
       :morning => @read_morning(line)
       :arrival => @arrival.push(line)
@@ -96,14 +101,23 @@ fn Audit.read_line(edit self, line: Str) {
   }
 }
 
+fn Audit.read_call(edit self, line: Str) {
+  name = between(line, "to book ", " ")
+  expect not (@put_off.has(name) or @promised.has(name) or @boarders.has(name))
+  dates = between(line, " in for ", ".")
+  @promised[name] = (number_between(dates, "days ", " "), number_between(dates, " to ", "."))
+}
+
 fn Audit.admit(edit self) {
   home = @arrival.filter(line => line.starts_with("    \"")).map(line => first_quote(line))
   story = @arrival.map(line => copy line.trim()).join(" ")
   name = between(story, ", leaves ", " ")
-  expect not @boarders.has(name)
+  leaves = number_between(story, "until day ", ".")
+  expect not @boarders.has(name) and 7 <= leaves - @day + 1 <= 14
+  expect @day == 1 or @promised.swap_remove(name) == (@day, leaves)
   @boarders[name] = Boarder {
     arrived: @day,
-    leaves: number_between(story, "until day ", "."),
+    leaves,
     sore_words: between(story, "Can't abide ", ".")
       .words()
       .filter(word => word != "or")
@@ -119,7 +133,10 @@ fn Audit.admit(edit self) {
 fn Audit.read_morning(edit self, line: Str) {
   cells = line.words().list()
   if line.starts_with("Reputation ") {
+    expect line.starts_with("Reputation {@reputation / 10}.{@reputation % 10} stars")
     expect number_between(line, "£", ",") == @takings
+    expect @promised.all((_, dates) => dates.0 > @day)
+    expect @boarders.all((_, boarder) => boarder.leaves >= @day)
   } else if cells is [_, "parlor" | "kitchen" | "attic", name, ..] and name != "-" {
     edit boarder = @boarder(name)
     boarder.room = cells[1]
@@ -231,6 +248,9 @@ fn Audit.read_bill(edit self, line: Str) {
   fee = 3 * (@day - boarder.arrived + 1)
   tip = max(@points, 0) * 40 / 100
   expect line.starts_with("  {stars} star") and line.contains("pays £{fee}, tips £{tip} ")
+  expect line.ends_with(if stars <= 2 { "won't be back." } else { "would book again." })
+  if stars <= 2 { @put_off.add(@subject) }
+  @reputation += (F64(10 * stars - @reputation) / 3.0).round().to_int() else panic("it's small")
   @takings += fee + tip
   @pickups += 1
 }

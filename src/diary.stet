@@ -39,6 +39,26 @@ pub type Diary {
 }
   // The house is never overbooked.
   claim @bookings.size <= cage_count
+  // No bird is in the diary twice.
+  claim are_for_different_birds(@bookings)
+  claim every i, guest in @waiting {
+    not is_booked(guest, @bookings) and every j in 0..i { @waiting[j] != guest }
+  }
+
+pub spec fn are_for_different_birds(bookings: [Booking]) -> Bool {
+  every i, booking in bookings {
+    every j in 0..i { bookings[j].guest != booking.guest }
+  }
+}
+
+spec fn is_booked(guest: Guest, bookings: [Booking]) -> Bool {
+  any booking in bookings { booking.guest == guest }
+}
+
+// The bird is booked, or its owner will phone when there's room.
+pub spec fn Diary.is_client(self, guest: Guest) -> Bool {
+  is_booked(guest, @bookings) or @waiting.has(guest)
+}
 
 // How many bookings the house can keep up at once.
 pub table demand(reputation: Reputation) -> Int {
@@ -50,17 +70,50 @@ pub table demand(reputation: Reputation) -> Int {
   else    => 3
 }
 
+// A better reputation never means fewer bookings.
+pub proof fn reputation_pays(worse: Reputation, better: Reputation) {
+  require worse <= better
+  claim demand(worse) <= demand(better)
+}
+
 pub fn Diary.new(edit rng: Rng) -> Diary {
+  claim result.reputation == 30 and every guest: Guest { result.is_client(guest) }
+
   var waiting = Guest.all.map(guest => guest)
   rng.shuffle(edit waiting)
   var diary = Diary { waiting }
-  for _ in 0..opening_guests { _ = diary.book(1, edit rng) }
+  for _ in 0..opening_guests {
+    invariant every guest: Guest { diary.is_client(guest) }
+
+    _ = diary.book(1, edit rng)
+  }
+
   diary
 }
 
 // The evening's new booking, if there's the demand for one.
 pub fn Diary.answer_phone(edit self, today: Int, edit rng: Rng) -> Booking? {
+  claim @reputation == old @reputation
+  claim every guest: Guest { @is_client(guest) == (old self).is_client(guest) }
+  claim if result is some(booking) {
+    @bookings == old @bookings + [booking] and booking.arrives == today + 2
+  } else {
+    @bookings == old @bookings
+  }
+
+  claim @follows_demand(today, result)
+
   @book(today + days_of_notice, edit rng)
+}
+
+// After an evening's call, or the lack of one: there was a booking if the reputation allowed one,
+// an owner was waiting and a week's stay would fit in the season, and not otherwise.
+pub spec fn Diary.follows_demand(self, today: Int, call: Booking?) -> Bool {
+  if call is some(booking) {
+    @bookings.has(booking) and @bookings.size <= demand(@reputation)
+  } else {
+    @bookings.size >= demand(@reputation) or @waiting.is_empty() or today + 8 > last_day
+  }
 }
 
 fn Diary.book(edit self, arrives: Int, edit rng: Rng) -> Booking? {
@@ -78,10 +131,24 @@ fn Diary.book(edit self, arrives: Int, edit rng: Rng) -> Booking? {
 
 pub fn would_return(stars: Stars) -> Bool { stars >= 3 }
 
+// A third of the way to the review, to the nearest tenth of a star.
+pub spec fn reviewed(reputation: Int, stars: Int) -> Int {
+  reputation + (10 * stars - reputation + 1).floor_div(3)
+}
+
 // Ends a stay. The owner's stars make up a third of the new reputation.
 pub fn Diary.check_out(edit self, guest: Guest, stars: Stars) {
+  proved require is_booked(guest, @bookings)
+
   // A review pulls the reputation toward itself, and never past itself.
   claim min(old @reputation, stars * 10) <= @reputation <= max(old @reputation, stars * 10)
+  claim @reputation == reviewed(old @reputation, stars)
+
+  // The owner stays a client after three stars or more, and nobody else is affected.
+  claim @bookings == (old @bookings).filter(booking => booking.guest != guest)
+  claim every other: Guest {
+    @is_client(other) == if other == guest { stars >= 3 } else { (old self).is_client(other) }
+  }
 
   @bookings.retain(booking => booking.guest != guest)
   @reputation = (2 * @reputation + 10 * stars + 1) / 3

@@ -40,7 +40,9 @@ test "happy owners book again" {
 }
 
 test "a review moves the reputation a third of the way" {
-  var diary = Diary { waiting: [] }
+  bookings =
+    [Guest.polly, :doom].map(guest => Booking { guest, arrives: 1, leaves: 7, has_wish: false })
+  var diary = Diary { bookings, waiting: [] }
   diary.check_out(:polly, 5)
   expect diary.reputation == 37
   diary.check_out(:doom, 1)

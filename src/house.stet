@@ -37,6 +37,20 @@ pub type House {
   claim every i, bird in @birds {
     every j in 0..i { @birds[j].cage != bird.cage }
   }
+  // The reputation, and which owners will book again, follow from the recitals' stars alone.
+  claim @diary.reputation == reputation_after(@departures)
+  claim every guest: Guest {
+    @diary.is_client(guest) == not is_put_off(guest, @departures)
+  }
+
+spec fn reputation_after(departures: [Departure]) -> Int {
+  last = departures.last() else return 30
+  diary.reviewed(reputation_after(departures[..departures.size - 1]), last.verdict.stars)
+}
+
+spec fn is_put_off(guest: Guest, departures: [Departure]) -> Bool {
+  any left in departures { left.booking.guest == guest and left.verdict.stars <= 2 }
+}
 
 // What happened from one morning to the next, in order.
 pub data DayReport {
@@ -131,6 +145,10 @@ pub fn House.arrange(edit self, guest: Guest, order: Order) {
 }
 
 pub fn House.play_day(edit self) -> DayReport {
+  // The books record the pickups that the report shows, and the phone rings as the reputation says.
+  claim @departures == old @departures + result.departures
+  claim @diary.follows_demand(old @day, result.new_booking)
+
   day = @day
   remarks = chatter.talk(edit @birds, day, edit @rng)
   company = Map.of(@birds, bird => (bird.guest, chatter.company_of(bird, @birds)))
@@ -164,17 +182,38 @@ fn House.free_cage(self, room: Room? = none) -> Cage? {
 }
 
 fn House.check_out(edit self) -> List<Departure> {
+  claim @departures == old @departures + result
+
   var departures = List<Departure>()
-  for booking in @diary.bookings.filter(booking => booking.leaves == @day) {
-    at = @birds.find_where(bird => bird.guest == booking.guest)
-      else panic("a bird stays until it's picked up")
-    departure = send_home(@birds.remove(at), booking, edit @rng)
-    @diary.check_out(booking.guest, departure.verdict.stars)
-    departures.push(departure)
+  due = @diary.bookings.filter(booking => booking.leaves == @day)
+  prove diary.are_for_different_birds(due)
+  for at, booking in due {
+    invariant every i in at..due.size { @diary.bookings.has(due[i]) }
+
+    departures.push(@pick_up(booking))
   }
 
-  @departures.extend(departures)
   departures
+}
+
+fn House.pick_up(edit self, booking: Booking) -> Departure {
+  proved require @diary.bookings.has(booking)
+  claim result.booking == booking and @departures == old @departures + [result]
+  claim @diary.bookings == (old @diary.bookings).filter(other => other.guest != booking.guest)
+
+  at = @birds.find_where(bird => bird.guest == booking.guest)
+    else panic("a bird stays until it's picked up")
+  departure = send_home(@birds.remove(at), booking, edit @rng)
+  prove @diary.is_client(booking.guest) and departure.booking == booking
+  @diary.check_out(booking.guest, departure.verdict.stars)
+  @departures.push(departure)
+  prove every guest: Guest {
+    is_put_off(guest, @departures)
+      == (is_put_off(guest, old @departures)
+        or (guest == booking.guest and departure.verdict.stars <= 2))
+  }
+
+  departure
 }
 
 fn send_home(bird: Bird, booking: Booking, edit rng: Rng) -> Departure {
