@@ -33,7 +33,19 @@ pub type Bird {
 }
 
 pub fn Bird.new(guest: Guest, cage: Cage, day: Int) -> Bird {
+  claim result.guest == guest and result.cage == cage and result.is_fresh()
+
   Bird { guest, cage, mind: Mind.new(guest, guest.vocabulary(), day) }
+}
+
+// It has just its own vocabulary, and nothing is left from an earlier stay.
+pub spec fn Bird.is_fresh(self) -> Bool {
+  @mind.is_fresh()
+    and @mind.arrived_with == @guest.vocabulary()
+    and @familiarity.is_empty()
+    and not @is_covered
+    and @toy is none
+    and @lesson is none
 }
 
 pub fn Bird.room(self) -> Room { room_of(@cage) }

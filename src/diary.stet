@@ -51,7 +51,7 @@ pub spec fn are_for_different_birds(bookings: [Booking]) -> Bool {
   }
 }
 
-spec fn is_booked(guest: Guest, bookings: [Booking]) -> Bool {
+pub spec fn is_booked(guest: Guest, bookings: [Booking]) -> Bool {
   any booking in bookings { booking.guest == guest }
 }
 
@@ -78,6 +78,7 @@ pub proof fn reputation_pays(worse: Reputation, better: Reputation) {
 
 pub fn Diary.new(edit rng: Rng) -> Diary {
   claim result.reputation == 30 and every guest: Guest { result.is_client(guest) }
+  claim every booking in result.bookings { booking.arrives == 1 }
 
   var waiting = Guest.all.map(guest => guest)
   rng.shuffle(edit waiting)

@@ -33,15 +33,32 @@ pub type House {
   pub readonly departures: List<Departure> = [],
   rng: Rng,
 }
-  // No two birds share a cage.
-  claim every i, bird in @birds {
-    every j in 0..i { @birds[j].cage != bird.cage }
+  // No two birds share a cage, and no bird is here twice.
+  claim are_apart(@birds)
+  // The birds that are here are just those whose stays have begun, and no stay is overdue.
+  claim every guest: Guest {
+    is_here(guest, @birds) == is_due(guest, @diary.bookings, @day)
   }
+  claim every booking in @diary.bookings { @day <= booking.leaves }
   // The reputation, and which owners will book again, follow from the recitals' stars alone.
   claim @diary.reputation == reputation_after(@departures)
   claim every guest: Guest {
     @diary.is_client(guest) == not is_put_off(guest, @departures)
   }
+
+spec fn are_apart(birds: [Bird]) -> Bool {
+  every i, bird in birds {
+    every j in 0..i { birds[j].cage != bird.cage and birds[j].guest != bird.guest }
+  }
+}
+
+spec fn is_here(guest: Guest, birds: [Bird]) -> Bool {
+  any bird in birds { bird.guest == guest }
+}
+
+spec fn is_due(guest: Guest, bookings: [Booking], day: Int) -> Bool {
+  any booking in bookings { booking.guest == guest and booking.arrives <= day }
+}
 
 spec fn reputation_after(departures: [Departure]) -> Int {
   last = departures.last() else return 30
@@ -62,11 +79,12 @@ pub data DayReport {
 }
 
 pub fn House.new(seed: Int) -> House {
-  var rng = random.new(seed)
+  claim every bird in result.birds { bird.is_fresh() }
+
+  var rng = random.new(seed), birds = List<Bird>()
   diary = Diary(edit rng)
-  var house = House { diary, rng }
-  house.check_in()
-  house
+  check_in(edit birds, diary, 1)
+  House { birds, diary, rng }
 }
 
 pub fn House.is_season_over(self) -> Bool { @diary.bookings.is_empty() }
@@ -122,7 +140,7 @@ pub fn House.arrange(edit self, guest: Guest, order: Order) {
       @birds[at].cage = cage
     }
     :move_to_room(room) => if @birds[at].room() != room {
-      @birds[at].cage = @free_cage(room) else fail Refusal.room_is_full
+      @birds[at].cage = free_cage(@birds, room) else fail Refusal.room_is_full
     }
     :cover => {
       @birds[at].is_covered = true
@@ -149,6 +167,17 @@ pub fn House.play_day(edit self) -> DayReport {
   claim @departures == old @departures + result.departures
   claim @diary.follows_demand(old @day, result.new_booking)
 
+  // The birds that go home are those promised for today, once each. Every other booking stands.
+  claim result.day == old @day and @day == old @day + 1
+  claim result.departures.map(left => left.booking)
+    == (old @diary.bookings).filter(booking => booking.leaves == old @day)
+  claim every booking in old @diary.bookings {
+    booking.leaves == old @day or @diary.bookings.has(booking)
+  }
+
+  // An arrival starts with just its own vocabulary, and has heard nothing.
+  claim every bird in @birds { is_here(bird.guest, old @birds) or bird.is_fresh() }
+
   day = @day
   remarks = chatter.talk(edit @birds, day, edit @rng)
   company = Map.of(@birds, bird => (bird.guest, chatter.company_of(bird, @birds)))
@@ -162,33 +191,93 @@ pub fn House.play_day(edit self) -> DayReport {
 
   new_booking = @diary.answer_phone(day, edit @rng)
   @day += 1
-  @check_in()
+  check_in(edit @birds, @diary, @day)
   DayReport { day, remarks, departures, forgotten, new_booking }
 }
 
 // Each of the morning's arrivals gets the first free cage.
-fn House.check_in(edit self) {
-  for booking in @diary.bookings.filter(booking => booking.arrives == @day) {
-    @birds.push(Bird(booking.guest, @free_cage() else panic("the diary never overbooks"), @day))
+fn check_in(edit birds: List<Bird>, diary: Diary, day: Int) {
+  proved require are_apart(birds)
+  proved require every guest: Guest {
+    is_here(guest, birds) == is_due(guest, diary.bookings, day - 1)
+  }
+
+  claim are_apart(birds)
+  claim every guest: Guest { is_here(guest, birds) == is_due(guest, diary.bookings, day) }
+  claim birds.size >= old birds.size and every at, bird in birds {
+    if at < old birds.size { identical(bird, (old birds)[at]) } else { bird.is_fresh() }
+  }
+
+  for at, booking in diary.bookings {
+    invariant are_apart(birds)
+    invariant every guest: Guest {
+      is_here(guest, birds)
+        == (is_due(guest, diary.bookings[..at], day) or is_due(guest, diary.bookings, day - 1))
+    }
+
+    if booking.arrives != day { continue }
+    prove not is_here(booking.guest, birds)
+    proof has_room(birds, diary.bookings, booking)
+    birds.push(Bird(booking.guest, cage_for_arrival(birds), day))
   }
 }
 
-fn House.free_cage(self, room: Room? = none) -> Cage? {
+// While a booked bird is yet to arrive, there are fewer birds than bookings.
+proof fn has_room(birds: [Bird], bookings: [Booking], awaited: Booking) {
+  require are_apart(birds), bookings.has(awaited), not is_here(awaited.guest, birds)
+  require every bird in birds { diary.is_booked(bird.guest, bookings) }
+  claim birds.size < bookings.size
+
+  booked = bookings.map(booking => booking.guest)
+  prove every booking in bookings { booked.has(booking.guest) }
+  pigeonhole(birds, bird => bird.guest, booked)
+}
+
+fn cage_for_arrival(birds: [Bird]) -> Cage {
+  proved require birds.size < cage_count
+  claim never panics
+  claim every bird in birds { bird.cage != result }
+
+  spec taken = birds.map(bird => Int(bird.cage))
+  prove any cage in 1..=cage_count { not taken.has(cage) } by {
+    if every cage in 1..=cage_count { taken.has(cage) } {
+      pigeonhole(range_list(1, cage_count + 1), cage => cage, taken)
+    }
+  }
+
+  free_cage(birds) else panic("the diary never overbooks")
+}
+
+fn free_cage(birds: [Bird], room: Room? = none) -> Cage? {
   for cage in 1..=cage_count {
-    if @bird_in(cage) is none and (room is none or room == room_of(cage)) { return cage }
+    if birds.all(bird => bird.cage != cage) and (room is none or room == room_of(cage)) {
+      return cage
+    }
   }
 
   none
 }
 
 fn House.check_out(edit self) -> List<Departure> {
-  claim @departures == old @departures + result
+  claim @departures == old @departures + result and @day == old @day
+  claim result.map(left => left.booking)
+    == (old @diary.bookings).filter(booking => booking.leaves == @day)
+  claim every booking: Booking {
+    @diary.bookings.has(booking) == ((old @diary.bookings).has(booking) and booking.leaves != @day)
+  }
+
+  claim every bird in @birds {
+    any was in old @birds { identical(was, bird) }
+  }
 
   var departures = List<Departure>()
   due = @diary.bookings.filter(booking => booking.leaves == @day)
   prove diary.are_for_different_birds(due)
   for at, booking in due {
-    invariant every i in at..due.size { @diary.bookings.has(due[i]) }
+    invariant departures.map(left => left.booking) == due[..at]
+    invariant every other: Booking {
+      @diary.bookings.has(other) == ((old @diary.bookings).has(other) and not due[..at].has(other))
+    }
 
     departures.push(@pick_up(booking))
   }
@@ -197,9 +286,16 @@ fn House.check_out(edit self) -> List<Departure> {
 }
 
 fn House.pick_up(edit self, booking: Booking) -> Departure {
-  proved require @diary.bookings.has(booking)
+  proved require @diary.bookings.has(booking) and is_here(booking.guest, @birds)
   claim result.booking == booking and @departures == old @departures + [result]
-  claim @diary.bookings == (old @diary.bookings).filter(other => other.guest != booking.guest)
+  claim @day == old @day
+  claim every other: Booking {
+    @diary.bookings.has(other) == ((old @diary.bookings).has(other) and other != booking)
+  }
+
+  claim every bird in @birds {
+    any was in old @birds { identical(was, bird) }
+  }
 
   at = @birds.find_where(bird => bird.guest == booking.guest)
     else panic("a bird stays until it's picked up")

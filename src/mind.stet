@@ -53,8 +53,17 @@ pub spec fn traces_back(said: Phrase, arrived_with: [Phrase], heard: Set<Word>) 
   }
 }
 
+// It has heard nothing, and remembers just what it arrived with, all of it firmly.
+pub spec fn Mind.is_fresh(self) -> Bool {
+  @heard.is_empty() and @memories.size == @arrived_with.size and every at, memory in @memories {
+    memory.saying.phrase == @arrived_with[at]
+      and memory.strength >= firm
+      and not memory.got_reaction
+  }
+}
+
 pub fn Mind.new(bird: Guest, vocabulary: [Phrase], day: Int) -> Mind {
-  claim result.arrived_with == vocabulary and result.heard.is_empty()
+  claim result.arrived_with == vocabulary and result.is_fresh()
 
   memories = vocabulary.map(own => Memory {
     saying: Saying { phrase: own, history: [Step { day, bird, phrase: own, source: :home }] },
