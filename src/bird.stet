@@ -19,6 +19,7 @@ const applaud_idol_chance = 60
 const applaud_other_chance = 30
 
 pub type Mood = Int where 0 <= it <= 10
+type Familiarity = Int where 0 <= it <= days_to_admire
 
 pub type Bird {
   pub readonly guest: Guest,
@@ -28,7 +29,8 @@ pub type Bird {
   pub toy: Toy? = none,
   pub lesson: Phrase? = none,  // This is given when the day is played.
   pub readonly mood: Mood = arrival_mood,
-  familiarity: Map<Guest, Int> = Map(),  // It grows by a day together, and shrinks by one apart.
+  // It grows by a day together, and shrinks by one apart.
+  familiarity: Map<Guest, Familiarity> = Map(),
   slept_in: Room? = none,
 }
 
@@ -58,6 +60,15 @@ pub spec fn Bird.is_placed_like(self, other: Bird) -> Bool {
     and @mind.arrived_with == other.mind.arrived_with
 }
 
+// Only its mind has changed.
+pub spec fn Bird.is_kept_like(self, other: Bird) -> Bool {
+  @is_placed_like(other)
+    and @toy == other.toy
+    and @lesson == other.lesson
+    and @mood == other.mood
+    and identical(@familiarity, other.familiarity)
+}
+
 pub fn Bird.is_sulking(self) -> Bool { @mood <= 3 }
 
 // How many more days together it would take for this bird to admire the other.
@@ -65,7 +76,21 @@ pub fn Bird.days_until_admiring(self, other: Guest) -> Int {
   if other.manner == @guest.taste { 0 } else { days_to_admire - (@familiarity.get(other) else 0) }
 }
 
+pub spec fn Bird.days_with(self, other: Guest) -> Int { @familiarity.get(other) else 0 }
+
+// A bird admires another whose manner is to its taste, or that it has spent three days with.
+pub spec fn Bird.looks_up_to(self, other: Guest) -> Bool {
+  other != @guest and (other.manner == @guest.taste or @days_with(other) >= 3)
+}
+
+// A day together adds to the count, up to three, and a day apart takes one away.
+pub spec fn days_after(days: Int, were_together: Bool) -> Int {
+  if were_together { min(days + 1, 3) } else { max(days - 1, 0) }
+}
+
 pub fn Bird.admires(self, other: Guest) -> Bool {
+  claim result == @looks_up_to(other)
+
   other != @guest and @days_until_admiring(other) == 0
 }
 
@@ -82,13 +107,13 @@ pub fn Bird.hear(edit self, sound: Sound, day: Int, edit rng: Rng) -> Response? 
   }
 
   // It takes in no word but the sound's.
-  claim @is_placed_like(old self)
+  claim @is_kept_like(old self)
   claim every word in @mind.heard {
     (old @mind.heard).has(word) or sound.saying.phrase.words.has(word)
   }
 
   // It gains no phrase from a companion that it doesn't admire.
-  claim if sound.voice is :bird(speaker) and not (old self).admires(speaker) {
+  claim if sound.voice is :bird(speaker) and not (old self).looks_up_to(speaker) {
     result != :copies and @mind.memories.size == old @mind.memories.size
   }
 
@@ -144,13 +169,29 @@ pub fn Bird.speak(edit self, day: Int, edit rng: Rng) -> Utterance? { @mind.spea
 
 pub fn Bird.enjoy_reaction(edit self, said: Phrase) { @mind.reward(said, :reaction) }
 
+pub spec fn Bird.has_slept(self, was: Bird, company: [Guest]) -> Bool {
+  @is_placed_like(was) and identical(@mind.heard, was.mind.heard) and every other: Guest {
+    @days_with(other) == days_after(was.days_with(other), company.has(other))
+  }
+}
+
 // Ends the day, given the birds that were awake with this one. Returns what it has forgotten.
 pub fn Bird.sleep(edit self, company: [Guest]) -> List<mind.Memory> {
-  claim @is_placed_like(old self) and identical(@mind.heard, old @mind.heard)
+  claim @has_slept(old self, company)
 
   @mood = (@mood + @mood_change(company)).clamp(0, 10)
   @slept_in = @room()
-  for other in Guest.all {
+  for at, other in Guest.all {
+    invariant every guest: Guest {
+      @days_with(guest)
+        == if Int(guest) < at {
+          days_after((old self).days_with(guest), company.has(guest))
+        } else {
+          (old self).days_with(guest)
+        }
+    }
+
+    prove Int(other) == at
     days = @familiarity.get(other) else 0
     @familiarity[other] = (days + if company.has(other) { 1 } else { -1 }).clamp(0, days_to_admire)
   }

@@ -29,7 +29,7 @@ type Turn = lesson(bird: Size) | radio | speech(bird: Size)
 // The bird is still where it was, and all that's added to what it had heard is from those of these
 // remarks that were made in its own room.
 spec fn heard_only(was: Bird, now: Bird, remarks: [Remark]) -> Bool {
-  now.is_placed_like(was)
+  now.is_kept_like(was)
     and now.mind.heard.has_all(was.mind.heard)
     and every word in now.mind.heard {
       was.mind.heard.has(word) or any remark in remarks {
@@ -127,8 +127,17 @@ fn air(edit birds: [Bird], sound: Sound, day: Int, edit rng: Rng) -> Remark {
   Remark { sound, splice: none, responses, is_mirrored: false }
 }
 
+// The two are in the same room, and neither is covered.
+pub spec fn are_together(bird: Bird, guest: Guest, birds: [Bird]) -> Bool {
+  guest != bird.guest and not bird.is_covered and any other in birds {
+    other.guest == guest and not other.is_covered and room_of(other.cage) == room_of(bird.cage)
+  }
+}
+
 // The other birds that this one can hear and be heard by.
 pub fn company_of(bird: Bird, birds: [Bird]) -> List<Guest> {
+  claim every guest: Guest { result.has(guest) == are_together(bird, guest, birds) }
+
   if bird.is_covered { return [] }
   birds.filter_map(other => {
     if other.guest != bird.guest and other.is_awake_in(bird.room()) { other.guest } else { none }

@@ -56,6 +56,10 @@ spec fn is_here(guest: Guest, birds: [Bird]) -> Bool {
   any bird in birds { bird.guest == guest }
 }
 
+spec fn is_among(bird: Bird, birds: [Bird]) -> Bool {
+  any other in birds { identical(other, bird) }
+}
+
 spec fn is_due(guest: Guest, bookings: [Booking], day: Int) -> Bool {
   any booking in bookings { booking.guest == guest and booking.arrives <= day }
 }
@@ -162,6 +166,14 @@ pub fn House.arrange(edit self, guest: Guest, order: Order) {
   }
 }
 
+// How a bird that stays the night has changed since the morning, when the house held these birds.
+spec fn has_spent_day(was: Bird, now: Bird, birds: [Bird]) -> Bool {
+  now.is_placed_like(was) and every other: Guest {
+    now.days_with(other)
+      == bird.days_after(was.days_with(other), chatter.are_together(was, other, birds))
+  }
+}
+
 pub fn House.play_day(edit self) -> DayReport {
   // The books record the pickups that the report shows, and the phone rings as the reputation says.
   claim @departures == old @departures + result.departures
@@ -176,23 +188,57 @@ pub fn House.play_day(edit self) -> DayReport {
   }
 
   // An arrival starts with just its own vocabulary, and has heard nothing.
-  claim every bird in @birds { is_here(bird.guest, old @birds) or bird.is_fresh() }
+  claim every bird in @birds {
+    if is_here(bird.guest, old @birds) {
+      any was in old @birds { has_spent_day(was, bird, old @birds) }
+    } else {
+      bird.is_fresh()
+    }
+  }
 
   day = @day
-  remarks = chatter.talk(edit @birds, day, edit @rng)
   company = Map.of(@birds, bird => (bird.guest, chatter.company_of(bird, @birds)))
+  prove every bird in @birds { company.get(bird.guest) == chatter.company_of(bird, @birds) }
+  remarks = chatter.talk(edit @birds, day, edit @rng)
   departures = @check_out()
+  forgotten = settle(edit @birds, company)
+  prove every bird in @birds {
+    any was in old @birds { has_spent_day(was, bird, old @birds) }
+  }
+
+  prove every guest: Guest {
+    is_here(guest, @birds) == is_due(guest, @diary.bookings, day)
+  }
+
+  prove every booking in @diary.bookings { (old @diary.bookings).has(booking) }
+  prove every booking in @diary.bookings {
+    booking.arrives <= day or not is_here(booking.guest, old @birds)
+  }
+
+  new_booking = @diary.answer_phone(day, edit @rng)
+  prove every guest: Guest {
+    if is_here(guest, old @birds) and is_due(guest, @diary.bookings, day + 1) {
+      is_here(guest, @birds)
+    }
+  }
+
+  @day += 1
+  check_in(edit @birds, @diary, @day)
+  DayReport { day, remarks, departures, forgotten, new_booking }
+}
+
+// Puts each bird to sleep, given its company that day. Returns what they have forgotten.
+fn settle(edit birds: [Bird], company: Map<Guest, List<Guest>>) -> List<(Guest, Memory)> {
+  proved require every bird in birds { company.has(bird.guest) }
+  claim every at, bird in birds { bird.has_slept((old birds)[at], company[bird.guest]) }
 
   var forgotten = List<(Guest, Memory)>()
-  for edit bird in @birds {
+  for edit bird in birds {
     bird.lesson = none
     for memory in bird.sleep(company[bird.guest]) { forgotten.push((bird.guest, memory)) }
   }
 
-  new_booking = @diary.answer_phone(day, edit @rng)
-  @day += 1
-  check_in(edit @birds, @diary, @day)
-  DayReport { day, remarks, departures, forgotten, new_booking }
+  forgotten
 }
 
 // Each of the morning's arrivals gets the first free cage.
@@ -204,8 +250,8 @@ fn check_in(edit birds: List<Bird>, diary: Diary, day: Int) {
 
   claim are_apart(birds)
   claim every guest: Guest { is_here(guest, birds) == is_due(guest, diary.bookings, day) }
-  claim birds.size >= old birds.size and every at, bird in birds {
-    if at < old birds.size { identical(bird, (old birds)[at]) } else { bird.is_fresh() }
+  claim every bird in birds {
+    is_among(bird, old birds) or (bird.is_fresh() and not is_here(bird.guest, old birds))
   }
 
   for at, booking in diary.bookings {
@@ -262,17 +308,23 @@ fn House.check_out(edit self) -> List<Departure> {
   claim @departures == old @departures + result and @day == old @day
   claim result.map(left => left.booking)
     == (old @diary.bookings).filter(booking => booking.leaves == @day)
+  claim every booking in @diary.bookings {
+    booking.leaves > @day and (old @diary.bookings).has(booking)
+  }
+
   claim every booking: Booking {
     @diary.bookings.has(booking) == ((old @diary.bookings).has(booking) and booking.leaves != @day)
   }
 
-  claim every bird in @birds {
-    any was in old @birds { identical(was, bird) }
-  }
+  claim every bird in @birds { is_among(bird, old @birds) }
 
   var departures = List<Departure>()
   due = @diary.bookings.filter(booking => booking.leaves == @day)
   prove diary.are_for_different_birds(due)
+  prove every booking: Booking {
+    due.has(booking) == (@diary.bookings.has(booking) and booking.leaves == @day)
+  }
+
   for at, booking in due {
     invariant departures.map(left => left.booking) == due[..at]
     invariant every other: Booking {
@@ -281,6 +333,8 @@ fn House.check_out(edit self) -> List<Departure> {
 
     departures.push(@pick_up(booking))
   }
+
+  prove every booking in @diary.bookings { @diary.bookings.has(booking) and not due.has(booking) }
 
   departures
 }
@@ -293,9 +347,7 @@ fn House.pick_up(edit self, booking: Booking) -> Departure {
     @diary.bookings.has(other) == ((old @diary.bookings).has(other) and other != booking)
   }
 
-  claim every bird in @birds {
-    any was in old @birds { identical(was, bird) }
-  }
+  claim every bird in @birds { is_among(bird, old @birds) }
 
   at = @birds.find_where(bird => bird.guest == booking.guest)
     else panic("a bird stays until it's picked up")
@@ -303,6 +355,15 @@ fn House.pick_up(edit self, booking: Booking) -> Departure {
   prove @diary.is_client(booking.guest) and departure.booking == booking
   @diary.check_out(booking.guest, departure.verdict.stars)
   @departures.push(departure)
+  prove every guest: Guest {
+    is_here(guest, @birds) == (is_here(guest, old @birds) and guest != booking.guest)
+  }
+
+  prove every guest: Guest {
+    is_due(guest, @diary.bookings, @day)
+      == (is_due(guest, old @diary.bookings, @day) and guest != booking.guest)
+  }
+
   prove every guest: Guest {
     is_put_off(guest, @departures)
       == (is_put_off(guest, old @departures)
