@@ -100,6 +100,12 @@ pub data Sound { room: Room, voice: Voice, saying: Saying }
 // What a listener does. To echo is to say back a phrase that it already knew.
 pub type Response = copies | echoes | applauds
 
+// Whether a listener gets a reaction by repeating this voice. A companion is delighted, and the
+// keeper rewards the pupil, but the radio and other birds' lessons take no notice.
+pub spec fn delights(listener: Guest, voice: Voice) -> Bool {
+  voice is :bird(_) or voice == :lesson(listener)
+}
+
 pub fn Bird.hear(edit self, sound: Sound, day: Int, edit rng: Rng) -> Response? {
   // Nothing reaches a bird under a cover or in another room.
   claim if old @is_covered or room_of(old @cage) != sound.room {
@@ -115,6 +121,18 @@ pub fn Bird.hear(edit self, sound: Sound, day: Int, edit rng: Rng) -> Response? 
   // It gains no phrase from a companion that it doesn't admire.
   claim if sound.voice is :bird(speaker) and not (old self).looks_up_to(speaker) {
     result != :copies and @mind.memories.size == old @mind.memories.size
+  }
+
+  // It learns the phrase if it copies it, and changes no other.
+  claim every said: Phrase {
+    @mind.follows(
+      old @mind,
+      said,
+      said.words == sound.saying.phrase.words and result == :copies,
+      said.words == sound.saying.phrase.words
+        and result is some(:copies | :echoes)
+        and delights(@guest, sound.voice),
+    )
   }
 
   if not @is_awake_in(sound.room) { return none }

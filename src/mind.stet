@@ -46,6 +46,16 @@ pub type Mind {
   pub readonly heard: Set<Word>,
 }
   claim every memory in @memories { traces_back(memory.saying.phrase, @arrived_with, @heard) }
+  // It has one memory of each phrase, so that a phrase has one strength.
+  claim are_different(@memories)
+
+spec fn are_different(memories: [Memory]) -> Bool {
+  every i, memory in memories {
+    every j in 0..i {
+      memories[j].saying.phrase.words != memory.saying.phrase.words
+    }
+  }
+}
 
 pub spec fn traces_back(said: Phrase, arrived_with: [Phrase], heard: Set<Word>) -> Bool {
   every word in said.words {
@@ -63,6 +73,10 @@ pub spec fn Mind.is_fresh(self) -> Bool {
 }
 
 pub fn Mind.new(bird: Guest, vocabulary: [Phrase], day: Int) -> Mind {
+  require every i, own in vocabulary {
+    every j in 0..i { not vocabulary[j].sounds_like(own) }
+  }
+
   claim result.arrived_with == vocabulary and result.is_fresh()
 
   memories = vocabulary.map(own => Memory {
@@ -85,11 +99,34 @@ pub fn Mind.strength_of(self, wanted: Phrase) -> Int {
   if @position_of(wanted) is some(at) { @memories[at].strength } else { 0 }
 }
 
+// The phrase has had a reaction since the last night.
+pub spec fn Mind.is_marked(self, wanted: Phrase) -> Bool {
+  @position_of(wanted) is some(at) and @memories[at].got_reaction
+}
+
+// How one phrase may change by day. It's gained only by being learned, it's marked and strengthened
+// only by a reaction, and it's never weakened.
+pub spec fn Mind.follows(
+  self,
+  was: Mind,
+  said: Phrase,
+  is_learned: Bool,
+  is_rewarded: Bool,
+) -> Bool {
+  @knows(said) == (was.knows(said) or is_learned)
+    and @is_marked(said) == (was.is_marked(said) or is_rewarded)
+    and @strength_of(said) >= was.strength_of(said)
+    and (@strength_of(said) == was.strength_of(said) or is_rewarded or not was.knows(said))
+}
+
 // Takes in a sound. With a source to `learn_from`, the bird also remembers it, if it's new.
 pub fn Mind.hear(edit self, saying: Saying, learn_from: Source?, day: Int) {
   claim @arrived_with == old @arrived_with
   claim every word in @heard { (old @heard).has(word) or saying.phrase.words.has(word) }
   claim if learn_from is none { @memories == old @memories }
+  claim every said: Phrase {
+    @follows(old self, said, learn_from is not none and said.words == saying.phrase.words, false)
+  }
 
   @heard.extend(saying.phrase.words)
   source = learn_from else return
@@ -115,6 +152,9 @@ pub table Reward | gain: Int {
 // Strengthens a phrase that the bird knows, and keeps it from fading tonight.
 pub fn Mind.reward(edit self, said: Phrase, reward: Reward) {
   claim @arrived_with == old @arrived_with and identical(@heard, old @heard)
+  claim every other: Phrase {
+    @follows(old self, other, false, other.words == said.words and (old self).knows(said))
+  }
 
   edit memory = @memories[@position_of(said) else return]
   memory.strength = min(memory.strength + reward.gain, 100)
@@ -128,7 +168,7 @@ spec fn remembers(memories: [Memory], wanted: Phrase) -> Bool {
   any memory in memories { memory.saying.phrase == wanted }
 }
 
-spec fn is_joined(said: Phrase, splice: Splice) -> Bool {
+pub spec fn is_joined(said: Phrase, splice: Splice) -> Bool {
   phrase.is_joint(splice.first, splice.second, splice.joint)
     and said.words
       == splice.first.words[..splice.joint.leave] + splice.second.words[splice.joint.enter..]
@@ -146,6 +186,15 @@ pub fn Mind.speak(edit self, day: Int, edit rng: Rng) -> Utterance? {
     } else {
       remembers(old @memories, said.saying.phrase)
     }
+  }
+
+  claim every other: Phrase {
+    @follows(
+      old self,
+      other,
+      result is some(said) and said.splice is not none and other.words == said.saying.phrase.words,
+      false,
+    )
   }
 
   at = try rng.weighted(@memories.map(memory => F64(memory.strength)))
@@ -206,10 +255,23 @@ fn Memory.after_night(self) -> Memory? {
   Memory { ..self, strength: try Strength.of(@strength - fade), got_reaction: false }
 }
 
+// A night leaves a marked phrase as it was, weakens any other, and clears the marks.
+pub spec fn Mind.has_slept(self, was: Mind) -> Bool {
+  every said: Phrase {
+    not @is_marked(said)
+      and if was.is_marked(said) or not was.knows(said) {
+        @strength_of(said) == was.strength_of(said)
+      } else {
+        @strength_of(said) < was.strength_of(said)
+      }
+  }
+}
+
 // Fades each phrase that got no reaction today, and returns those that are now forgotten.
 pub fn Mind.sleep(edit self) -> List<Memory> {
   claim @arrived_with == old @arrived_with and identical(@heard, old @heard)
   claim @memories == (old @memories).filter_map(memory => memory.after_night())
+  claim @has_slept(old self)
 
   forgotten = @memories.filter(memory => memory.after_night() is none)
   @memories = @memories.filter_map(memory => memory.after_night())
