@@ -2,6 +2,7 @@
 import random { Rng }
 import ./bird { Bird, Response, Sound }
 import ./cast { Guest }
+import ./chatter_rules { are_different, has_fair_responses, has_listened, is_possible }
 import ./fittings { room_of }
 import ./mind { Saying, Splice }
 import ./phrase
@@ -26,48 +27,41 @@ pub data Remark {
 
 type Turn = lesson(bird: Size) | radio | speech(bird: Size)
 
-// The bird is still where it was, and all that's added to what it had heard is from those of these
-// remarks that were made in its own room.
-spec fn heard_only(was: Bird, now: Bird, remarks: [Remark]) -> Bool {
-  now.is_kept_like(was)
-    and now.mind.heard.has_all(was.mind.heard)
-    and every word in now.mind.heard {
-      was.mind.heard.has(word) or any remark in remarks {
-        not was.is_covered
-          and room_of(was.cage) == remark.sound.room
-          and remark.sound.saying.phrase.words.has(word)
-      }
-    }
-}
-
-// If it's a bird's remark, that bird is in the room, and arrived with or has heard each word.
-spec fn is_traceable(remark: Remark, birds: [Bird]) -> Bool {
-  if remark.sound.voice is :bird(speaker) {
-    any bird in birds {
-      bird.guest == speaker
-        and room_of(bird.cage) == remark.sound.room
-        and mind.traces_back(remark.sound.saying.phrase, bird.mind.arrived_with, bird.mind.heard)
-    }
-  } else {
-    true
-  }
-}
-
 // Plays one day, and returns all that was said, in order.
 pub fn talk(edit birds: [Bird], day: Int, edit rng: Rng) -> List<Remark> {
-  claim every at, bird in birds { heard_only((old birds)[at], bird, result) }
-  claim every remark in result { is_traceable(remark, birds) }
+  proved require are_different(birds)
+  claim every at, bird in birds { has_listened((old birds)[at], bird, result) }
+  claim every at, remark in result { is_possible(remark, old birds, result[..at]) }
 
   var remarks = List<Remark>()
   for turn in plan_turns(birds, edit rng) {
-    if take_turn(edit birds, turn, day, edit rng) is some(remark) { remarks.push(remark) }
+    invariant every at, bird in birds { has_listened((old birds)[at], bird, remarks) }
+    invariant every at, remark in remarks { is_possible(remark, old birds, remarks[..at]) }
+
+    spec before = birds
+    made = take_turn(edit birds, turn, day, edit rng)
+    spec added: [Remark] = if made is some(remark) { [remark] } else { [] }
+    prove every at, bird in birds { has_listened((old birds)[at], bird, remarks + added) } by {
+      listening_adds_up((old birds)[at], before[at], bird, remarks, added)
+    }
+
+    if made is some(remark) {
+      proof was_possible(remark, old birds, before, remarks)
+      remarks.push(remark)
+    }
   }
 
   remarks
 }
 
+spec fn may_take(turn: Turn, birds: [Bird]) -> Bool {
+  if turn is :speech(at) { at < birds.size and not birds[at].is_covered } else { true }
+}
+
 // Lessons come first, then the radio, and then the birds in any order.
 fn plan_turns(birds: [Bird], edit rng: Rng) -> List<Turn> {
+  claim every turn in result { may_take(turn, birds) }
+
   var turns = List<Turn>(), speeches = List<Turn>()
   for at, bird in birds {
     turns.push(:lesson(at))
@@ -80,11 +74,12 @@ fn plan_turns(birds: [Bird], edit rng: Rng) -> List<Turn> {
 }
 
 fn take_turn(edit birds: [Bird], turn: Turn, day: Int, edit rng: Rng) -> Remark? {
+  proved require are_different(birds) and may_take(turn, birds)
   claim every at, bird in birds {
-    heard_only((old birds)[at], bird, if result is some(remark) { [remark] } else { [] })
+    has_listened((old birds)[at], bird, if result is some(remark) { [remark] } else { [] })
   }
 
-  claim if result is some(remark) { is_traceable(remark, old birds) }
+  claim if result is some(remark) { is_possible(remark, old birds, []) }
 
   match turn {
     :lesson(at) => {
@@ -101,6 +96,13 @@ fn take_turn(edit birds: [Bird], turn: Turn, day: Int, edit rng: Rng) -> Remark?
 }
 
 fn speak(edit birds: [Bird], at: Size, day: Int, edit rng: Rng) -> Remark? {
+  proved require are_different(birds) and may_take(:speech(at), birds)
+  claim every i, bird in birds {
+    has_listened((old birds)[i], bird, if result is some(remark) { [remark] } else { [] })
+  }
+
+  claim if result is some(remark) { is_possible(remark, old birds, []) }
+
   said = try birds[at].speak(day, edit rng)
   sound = Sound { room: birds[at].room(), voice: :bird(birds[at].guest), saying: said.saying }
   var remark = air(edit birds, sound, day, edit rng)
@@ -115,8 +117,16 @@ fn speak(edit birds: [Bird], at: Size, day: Int, edit rng: Rng) -> Remark? {
 
 // Offers a sound to every bird but its speaker. Each knows whether it's in earshot.
 fn air(edit birds: [Bird], sound: Sound, day: Int, edit rng: Rng) -> Remark {
-  claim result.sound == sound
-  claim every at, bird in birds { heard_only((old birds)[at], bird, [result]) }
+  proved require are_different(birds)
+  claim result.sound == sound and result.splice is none and not result.is_mirrored
+  claim has_fair_responses(result, old birds)
+  claim every at, bird in birds {
+    if sound.voice == :bird(bird.guest) {
+      identical(bird, (old birds)[at])
+    } else {
+      has_listened((old birds)[at], bird, [result])
+    }
+  }
 
   var responses = List<(Guest, Response)>()
   for edit bird in birds {
@@ -142,4 +152,16 @@ pub fn company_of(bird: Bird, birds: [Bird]) -> List<Guest> {
   birds.filter_map(other => {
     if other.guest != bird.guest and other.is_awake_in(bird.room()) { other.guest } else { none }
   })
+}
+
+proof fn listening_adds_up(was: Bird, then: Bird, now: Bird, earlier: [Remark], later: [Remark]) {
+  require has_listened(was, then, earlier), has_listened(then, now, later)
+  claim has_listened(was, now, earlier + later)
+}
+
+// What the birds can say now, they could say given the morning and the remarks since.
+proof fn was_possible(remark: Remark, morning: [Bird], birds: [Bird], earlier: [Remark]) {
+  require birds.size == morning.size, is_possible(remark, birds, [])
+  require every at, bird in birds { has_listened(morning[at], bird, earlier) }
+  claim is_possible(remark, morning, earlier)
 }

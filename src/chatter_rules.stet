@@ -1,0 +1,129 @@
+// What may be said in a day, and what it may do to a bird. Only claims use these rules, which read
+// just the birds as they were in the morning and the remarks that the player is shown.
+import ./bird { Bird, Response, Sound }
+import ./cast { Guest }
+import ./chatter { Remark }
+import ./fittings { room_of }
+import ./phrase { Phrase, Word }
+import ./mind
+
+pub spec fn are_different(birds: [Bird]) -> Bool {
+  every i, bird in birds {
+    every j in 0..i { birds[j].guest != bird.guest }
+  }
+}
+
+pub spec fn is_in_earshot(bird: Bird, remark: Remark) -> Bool {
+  not bird.is_covered and room_of(bird.cage) == remark.sound.room
+}
+
+// The bird had heard the word by the morning, or was in earshot when one of these remarks used it.
+pub spec fn could_hear(bird: Bird, word: Word, remarks: [Remark]) -> Bool {
+  bird.mind.heard.has(word) or any remark in remarks {
+    is_in_earshot(bird, remark) and remark.sound.saying.phrase.words.has(word)
+  }
+}
+
+pub spec fn traces_back(said: Phrase, bird: Bird, remarks: [Remark]) -> Bool {
+  every word in said.words {
+    could_hear(bird, word, remarks) or any own in bird.mind.arrived_with { own.words.has(word) }
+  }
+}
+
+// In one of these remarks, the bird copied the phrase or made it by a splice.
+pub spec fn has_learned(guest: Guest, said: Phrase, remarks: [Remark]) -> Bool {
+  any remark in remarks {
+    remark.sound.saying.phrase.words == said.words and teaches(remark, guest)
+  }
+}
+
+pub spec fn teaches(remark: Remark, guest: Guest) -> Bool {
+  remark.responses.has((guest, :copies))
+    or (remark.sound.voice == :bird(guest) and remark.splice is not none)
+}
+
+pub spec fn knows_after(bird: Bird, said: Phrase, remarks: [Remark]) -> Bool {
+  bird.mind.knows(said) or has_learned(bird.guest, said, remarks)
+}
+
+pub spec fn got_reaction(guest: Guest, said: Phrase, remarks: [Remark]) -> Bool {
+  any remark in remarks {
+    remark.sound.saying.phrase.words == said.words and rewards(remark, guest)
+  }
+}
+
+// A speaker gets a reaction from any companion's response, or from the mirror. A listener gets one
+// by saying the phrase back to a companion, or to the keeper in its own lesson.
+pub spec fn rewards(remark: Remark, guest: Guest) -> Bool {
+  says_it_back = remark.responses.has((guest, :copies)) or remark.responses.has((guest, :echoes))
+  match remark.sound.voice {
+    :bird(speaker) if speaker == guest => remark.is_mirrored or not remark.responses.is_empty()
+    :bird(_) => says_it_back
+    :lesson(pupil) => pupil == guest and says_it_back
+    :radio => false
+  }
+}
+
+// These remarks explain all that has changed in the bird.
+pub spec fn has_listened(was: Bird, now: Bird, remarks: [Remark]) -> Bool {
+  now.is_kept_like(was)
+    and now.mind.heard.has_all(was.mind.heard)
+    and (every word in now.mind.heard { could_hear(was, word, remarks) })
+    and every said: Phrase {
+      now.mind.follows(
+        was.mind,
+        said,
+        has_learned(was.guest, said, remarks),
+        got_reaction(was.guest, said, remarks),
+      )
+    }
+}
+
+// The remark could be made among these birds, after the earlier ones.
+pub spec fn is_possible(remark: Remark, birds: [Bird], earlier: [Remark]) -> Bool {
+  has_fair_responses(remark, birds) and match remark.sound.voice {
+    :bird(speaker) => any bird in birds {
+      bird.guest == speaker and could_say(bird, remark, earlier)
+    }
+    :lesson(pupil) => any bird in birds {
+      bird.guest == pupil
+        and room_of(bird.cage) == remark.sound.room
+        and bird.lesson == remark.sound.saying.phrase
+    }
+    :radio => remark.sound.room == :kitchen
+  }
+}
+
+// The speaker already has each word, and knows the phrase or both sources of its splice.
+pub spec fn could_say(bird: Bird, remark: Remark, earlier: [Remark]) -> Bool {
+  said = remark.sound.saying.phrase
+  is_in_earshot(bird, remark)
+    and remark.is_mirrored == (bird.toy == :mirror)
+    and traces_back(said, bird, earlier)
+    and if remark.splice is some(splice) {
+      mind.is_joined(said, splice)
+        and knows_after(bird, splice.first, earlier)
+        and knows_after(bird, splice.second, earlier)
+    } else {
+      knows_after(bird, said, earlier)
+    }
+}
+
+pub spec fn has_fair_responses(remark: Remark, birds: [Bird]) -> Bool {
+  every (guest, response) in remark.responses {
+    any bird in birds {
+      bird.guest == guest and could_respond(bird, response, remark.sound)
+    }
+  }
+}
+
+// A bird responds only to what it can hear, and copies a companion only if it admires it.
+pub spec fn could_respond(bird: Bird, response: Response, sound: Sound) -> Bool {
+  not bird.is_covered
+    and room_of(bird.cage) == sound.room
+    and if sound.voice is :bird(speaker) {
+      speaker != bird.guest and (response != :copies or bird.looks_up_to(speaker))
+    } else {
+      true
+    }
+}
