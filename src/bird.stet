@@ -3,7 +3,7 @@ import random { Rng }
 import ./cast { Guest }
 import ./fittings { Cage, Room, Toy, room_of }
 import ./mind { Mind, Saying, Source, Utterance }
-import ./phrase { Phrase }
+import ./phrase { Phrase, Word }
 
 // A bird that isn't smitten at first sight admires another after this many days in its company.
 pub const days_to_admire = 3
@@ -124,12 +124,12 @@ pub fn Bird.hear(edit self, sound: Sound, day: Int, edit rng: Rng) -> Response? 
   }
 
   // It learns the phrase if it copies it, and changes no other.
-  claim every said: Phrase {
+  claim every words: List<Word> {
     @mind.follows(
       old @mind,
-      said,
-      said.words == sound.saying.phrase.words and result == :copies,
-      said.words == sound.saying.phrase.words
+      words,
+      words == sound.saying.phrase.words and result == :copies,
+      words == sound.saying.phrase.words
         and result is some(:copies | :echoes)
         and delights(@guest, sound.voice),
     )
@@ -188,9 +188,12 @@ pub fn Bird.speak(edit self, day: Int, edit rng: Rng) -> Utterance? { @mind.spea
 pub fn Bird.enjoy_reaction(edit self, said: Phrase) { @mind.reward(said, :reaction) }
 
 pub spec fn Bird.has_slept(self, was: Bird, company: [Guest]) -> Bool {
-  @is_placed_like(was) and identical(@mind.heard, was.mind.heard) and every other: Guest {
-    @days_with(other) == days_after(was.days_with(other), company.has(other))
-  }
+  @is_placed_like(was)
+    and identical(@mind.heard, was.mind.heard)
+    and (every words: List<Word> { @mind.has_slept_on(words, was.mind) })
+    and every other: Guest {
+      @days_with(other) == days_after(was.days_with(other), company.has(other))
+    }
 }
 
 // Ends the day, given the birds that were awake with this one. Returns what it has forgotten.

@@ -31,9 +31,9 @@ pub spec fn traces_back(said: Phrase, bird: Bird, remarks: [Remark]) -> Bool {
 }
 
 // In one of these remarks, the bird copied the phrase or made it by a splice.
-pub spec fn has_learned(guest: Guest, said: Phrase, remarks: [Remark]) -> Bool {
+pub spec fn has_learned(guest: Guest, words: [Word], remarks: [Remark]) -> Bool {
   any remark in remarks {
-    remark.sound.saying.phrase.words == said.words and teaches(remark, guest)
+    remark.sound.saying.phrase.words == words and teaches(remark, guest)
   }
 }
 
@@ -42,13 +42,13 @@ pub spec fn teaches(remark: Remark, guest: Guest) -> Bool {
     or (remark.sound.voice == :bird(guest) and remark.splice is not none)
 }
 
-pub spec fn knows_after(bird: Bird, said: Phrase, remarks: [Remark]) -> Bool {
-  bird.mind.knows(said) or has_learned(bird.guest, said, remarks)
+pub spec fn knows_after(bird: Bird, words: [Word], remarks: [Remark]) -> Bool {
+  bird.mind.has_phrase(words) or has_learned(bird.guest, words, remarks)
 }
 
-pub spec fn got_reaction(guest: Guest, said: Phrase, remarks: [Remark]) -> Bool {
+pub spec fn got_reaction(guest: Guest, words: [Word], remarks: [Remark]) -> Bool {
   any remark in remarks {
-    remark.sound.saying.phrase.words == said.words and rewards(remark, guest)
+    remark.sound.saying.phrase.words == words and rewards(remark, guest)
   }
 }
 
@@ -69,13 +69,36 @@ pub spec fn has_listened(was: Bird, now: Bird, remarks: [Remark]) -> Bool {
   now.is_kept_like(was)
     and now.mind.heard.has_all(was.mind.heard)
     and (every word in now.mind.heard { could_hear(was, word, remarks) })
-    and every said: Phrase {
+    and every words: List<Word> {
       now.mind.follows(
         was.mind,
-        said,
-        has_learned(was.guest, said, remarks),
-        got_reaction(was.guest, said, remarks),
+        words,
+        has_learned(was.guest, words, remarks),
+        got_reaction(was.guest, words, remarks),
       )
+    }
+}
+
+// How a bird has changed from one morning to the next, in a house that held these birds.
+pub spec fn has_spent_day(was: Bird, now: Bird, birds: [Bird], remarks: [Remark]) -> Bool {
+  now.is_placed_like(was)
+    and (every word in now.mind.heard { could_hear(was, word, remarks) })
+    and (every words: List<Word> { fares_fairly(words, was, now, remarks) })
+    and every other: Guest {
+      now.days_with(other)
+        == bird.days_after(was.days_with(other), chatter.are_together(was, other, birds))
+    }
+}
+
+// By the next morning, a phrase that got a reaction is no weaker, and any other is weaker or gone.
+// No phrase is marked in the morning, so the test of the old mark only matters to the proof.
+pub spec fn fares_fairly(words: [Word], was: Bird, now: Bird, remarks: [Remark]) -> Bool {
+  not now.mind.is_marked(words)
+    and (knows_after(was, words, remarks) or not now.mind.has_phrase(words))
+    and if got_reaction(was.guest, words, remarks) or was.mind.is_marked(words) {
+      now.mind.has_phrase(words) and now.mind.strength(words) >= was.mind.strength(words)
+    } else {
+      not was.mind.has_phrase(words) or now.mind.strength(words) < was.mind.strength(words)
     }
 }
 
@@ -102,10 +125,10 @@ pub spec fn could_say(bird: Bird, remark: Remark, earlier: [Remark]) -> Bool {
     and traces_back(said, bird, earlier)
     and if remark.splice is some(splice) {
       mind.is_joined(said, splice)
-        and knows_after(bird, splice.first, earlier)
-        and knows_after(bird, splice.second, earlier)
+        and knows_after(bird, splice.first.words, earlier)
+        and knows_after(bird, splice.second.words, earlier)
     } else {
-      knows_after(bird, said, earlier)
+      knows_after(bird, said.words, earlier)
     }
 }
 
@@ -126,4 +149,20 @@ pub spec fn could_respond(bird: Bird, response: Response, sound: Sound) -> Bool 
     } else {
       true
     }
+}
+
+pub proof fn day_and_night(
+  was: Bird,
+  evening: Bird,
+  now: Bird,
+  birds: [Bird],
+  company: [Guest],
+  remarks: [Remark],
+) {
+  require has_listened(was, evening, remarks), now.has_slept(evening, company)
+  require every other: Guest {
+    company.has(other) == chatter.are_together(was, other, birds)
+  }
+
+  claim has_spent_day(was, now, birds, remarks)
 }

@@ -3,6 +3,7 @@ import random { Rng }
 import ./bird { Bird }
 import ./cast { Guest }
 import ./chatter { Remark }
+import ./chatter_rules { has_listened, has_spent_day, is_possible }
 import ./diary { Booking, Diary }
 import ./fittings { Cage, Room, Toy, cage_count, room_of }
 import ./mind { Memory }
@@ -166,11 +167,20 @@ pub fn House.arrange(edit self, guest: Guest, order: Order) {
   }
 }
 
-// How a bird that stays the night has changed since the morning, when the house held these birds.
-spec fn has_spent_day(was: Bird, now: Bird, birds: [Bird]) -> Bool {
-  now.is_placed_like(was) and every other: Guest {
-    now.days_with(other)
-      == bird.days_after(was.days_with(other), chatter.are_together(was, other, birds))
+// Each phrase of the recital is one that the bird knew by the evening, in words that trace back.
+spec fn is_honest(left: Departure, birds: [Bird], remarks: [Remark]) -> Bool {
+  any bird in birds {
+    bird.guest == left.booking.guest and every (said, _) in left.verdict.reactions {
+      chatter_rules.knows_after(bird, said.words, remarks)
+        and chatter_rules.traces_back(said, bird, remarks)
+    }
+  }
+}
+
+spec fn is_recited_by(left: Departure, bird: Bird) -> Bool {
+  bird.guest == left.booking.guest and every (said, _) in left.verdict.reactions {
+    bird.mind.has_phrase(said.words)
+      and mind.traces_back(said, bird.mind.arrived_with, bird.mind.heard)
   }
 }
 
@@ -187,10 +197,16 @@ pub fn House.play_day(edit self) -> DayReport {
     booking.leaves == old @day or @diary.bookings.has(booking)
   }
 
-  // An arrival starts with just its own vocabulary, and has heard nothing.
+  // All that's said, by day or at pickup, follows from the morning and from what was said before
+  // it.
+  claim every at, remark in result.remarks { is_possible(remark, old @birds, result.remarks[..at]) }
+  claim every left in result.departures { is_honest(left, old @birds, result.remarks) }
+
+  // The report explains how each bird that stays has changed. An arrival starts with just its own
+  // vocabulary, and has heard nothing.
   claim every bird in @birds {
     if is_here(bird.guest, old @birds) {
-      any was in old @birds { has_spent_day(was, bird, old @birds) }
+      any was in old @birds { has_spent_day(was, bird, old @birds, result.remarks) }
     } else {
       bird.is_fresh()
     }
@@ -200,10 +216,24 @@ pub fn House.play_day(edit self) -> DayReport {
   company = Map.of(@birds, bird => (bird.guest, chatter.company_of(bird, @birds)))
   prove every bird in @birds { company.get(bird.guest) == chatter.company_of(bird, @birds) }
   remarks = chatter.talk(edit @birds, day, edit @rng)
+  spec evening = @birds
   departures = @check_out()
+  prove every left in departures { is_honest(left, old @birds, remarks) }
+  spec stayers = @birds
   forgotten = settle(edit @birds, company)
-  prove every bird in @birds {
-    any was in old @birds { has_spent_day(was, bird, old @birds) }
+  prove every at, bird in @birds {
+    any was in old @birds { has_spent_day(was, bird, old @birds, remarks) }
+  } by {
+    if evening.find_where(other => identical(other, stayers[at])) is some(i) {
+      chatter_rules.day_and_night(
+        (old @birds)[i],
+        stayers[at],
+        bird,
+        old @birds,
+        company[bird.guest],
+        remarks,
+      )
+    }
   }
 
   prove every guest: Guest {
@@ -317,6 +347,9 @@ fn House.check_out(edit self) -> List<Departure> {
   }
 
   claim every bird in @birds { is_among(bird, old @birds) }
+  claim every left in result {
+    any bird in old @birds { is_recited_by(left, bird) }
+  }
 
   var departures = List<Departure>()
   due = @diary.bookings.filter(booking => booking.leaves == @day)
@@ -348,6 +381,7 @@ fn House.pick_up(edit self, booking: Booking) -> Departure {
   }
 
   claim every bird in @birds { is_among(bird, old @birds) }
+  claim any bird in old @birds { is_recited_by(result, bird) }
 
   at = @birds.find_where(bird => bird.guest == booking.guest)
     else panic("a bird stays until it's picked up")

@@ -92,16 +92,33 @@ pub fn Mind.position_of(self, wanted: Phrase) -> Size? {
   @memories.find_where(memory => memory.saying.phrase.sounds_like(wanted))
 }
 
-pub fn Mind.knows(self, wanted: Phrase) -> Bool { @position_of(wanted) is not none }
+pub fn Mind.knows(self, wanted: Phrase) -> Bool {
+  claim result == @has_phrase(wanted.words)
+
+  @position_of(wanted) is not none
+}
 
 // This is 0 for a phrase that the bird doesn't know.
 pub fn Mind.strength_of(self, wanted: Phrase) -> Int {
+  claim result == @strength(wanted.words)
+
   if @position_of(wanted) is some(at) { @memories[at].strength } else { 0 }
 }
 
+// Claims name a phrase by its words, since that's all that a bird hears of it.
+spec fn Mind.place(self, words: [Word]) -> Int? {
+  @memories.find_where(memory => memory.saying.phrase.words == words)
+}
+
+pub spec fn Mind.has_phrase(self, words: [Word]) -> Bool { @place(words) is not none }
+
+pub spec fn Mind.strength(self, words: [Word]) -> Int {
+  if @place(words) is some(at) { @memories[at].strength } else { 0 }
+}
+
 // The phrase has had a reaction since the last night.
-pub spec fn Mind.is_marked(self, wanted: Phrase) -> Bool {
-  @position_of(wanted) is some(at) and @memories[at].got_reaction
+pub spec fn Mind.is_marked(self, words: [Word]) -> Bool {
+  @place(words) is some(at) and @memories[at].got_reaction
 }
 
 // How one phrase may change by day. It's gained only by being learned, it's marked and strengthened
@@ -109,14 +126,14 @@ pub spec fn Mind.is_marked(self, wanted: Phrase) -> Bool {
 pub spec fn Mind.follows(
   self,
   was: Mind,
-  said: Phrase,
+  words: [Word],
   is_learned: Bool,
   is_rewarded: Bool,
 ) -> Bool {
-  @knows(said) == (was.knows(said) or is_learned)
-    and @is_marked(said) == (was.is_marked(said) or is_rewarded)
-    and @strength_of(said) >= was.strength_of(said)
-    and (@strength_of(said) == was.strength_of(said) or is_rewarded or not was.knows(said))
+  @has_phrase(words) == (was.has_phrase(words) or is_learned)
+    and @is_marked(words) == (was.is_marked(words) or is_rewarded)
+    and @strength(words) >= was.strength(words)
+    and (@strength(words) == was.strength(words) or is_rewarded or not was.has_phrase(words))
 }
 
 // Takes in a sound. With a source to `learn_from`, the bird also remembers it, if it's new.
@@ -124,8 +141,8 @@ pub fn Mind.hear(edit self, saying: Saying, learn_from: Source?, day: Int) {
   claim @arrived_with == old @arrived_with
   claim every word in @heard { (old @heard).has(word) or saying.phrase.words.has(word) }
   claim if learn_from is none { @memories == old @memories }
-  claim every said: Phrase {
-    @follows(old self, said, learn_from is not none and said.words == saying.phrase.words, false)
+  claim every words: List<Word> {
+    @follows(old self, words, learn_from is not none and words == saying.phrase.words, false)
   }
 
   @heard.extend(saying.phrase.words)
@@ -152,8 +169,8 @@ pub table Reward | gain: Int {
 // Strengthens a phrase that the bird knows, and keeps it from fading tonight.
 pub fn Mind.reward(edit self, said: Phrase, reward: Reward) {
   claim @arrived_with == old @arrived_with and identical(@heard, old @heard)
-  claim every other: Phrase {
-    @follows(old self, other, false, other.words == said.words and (old self).knows(said))
+  claim every words: List<Word> {
+    @follows(old self, words, false, words == said.words and (old self).has_phrase(words))
   }
 
   edit memory = @memories[@position_of(said) else return]
@@ -188,11 +205,11 @@ pub fn Mind.speak(edit self, day: Int, edit rng: Rng) -> Utterance? {
     }
   }
 
-  claim every other: Phrase {
+  claim every words: List<Word> {
     @follows(
       old self,
-      other,
-      result is some(said) and said.splice is not none and other.words == said.saying.phrase.words,
+      words,
+      result is some(said) and said.splice is not none and words == said.saying.phrase.words,
       false,
     )
   }
@@ -256,22 +273,20 @@ fn Memory.after_night(self) -> Memory? {
 }
 
 // A night leaves a marked phrase as it was, weakens any other, and clears the marks.
-pub spec fn Mind.has_slept(self, was: Mind) -> Bool {
-  every said: Phrase {
-    not @is_marked(said)
-      and if was.is_marked(said) or not was.knows(said) {
-        @strength_of(said) == was.strength_of(said)
-      } else {
-        @strength_of(said) < was.strength_of(said)
-      }
-  }
+pub spec fn Mind.has_slept_on(self, words: [Word], was: Mind) -> Bool {
+  not @is_marked(words)
+    and if was.is_marked(words) or not was.has_phrase(words) {
+      @strength(words) == was.strength(words)
+    } else {
+      @strength(words) < was.strength(words)
+    }
 }
 
 // Fades each phrase that got no reaction today, and returns those that are now forgotten.
 pub fn Mind.sleep(edit self) -> List<Memory> {
   claim @arrived_with == old @arrived_with and identical(@heard, old @heard)
   claim @memories == (old @memories).filter_map(memory => memory.after_night())
-  claim @has_slept(old self)
+  claim every words: List<Word> { @has_slept_on(words, old self) }
 
   forgotten = @memories.filter(memory => memory.after_night() is none)
   @memories = @memories.filter_map(memory => memory.after_night())
