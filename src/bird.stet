@@ -69,6 +69,14 @@ pub spec fn Bird.is_kept_like(self, other: Bird) -> Bool {
     and identical(@familiarity, other.familiarity)
 }
 
+// Only its cage, its cover, its toy and its lesson may differ.
+pub spec fn Bird.thinks_like(self, other: Bird) -> Bool {
+  @guest == other.guest
+    and @mood == other.mood
+    and identical(@mind, other.mind)
+    and identical(@familiarity, other.familiarity)
+}
+
 pub fn Bird.is_sulking(self) -> Bool { @mood <= 3 }
 
 // How many more days together it would take for this bird to admire the other.

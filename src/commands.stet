@@ -32,6 +32,9 @@ table Verb | operands: Str    | purpose: Str {
 }
 
 pub fn respond(edit house: House, line: [u8]) -> Reply {
+  // A line that's refused changes nothing, whether it's the house or the reading that refuses it.
+  claim if obey failed _ { identical(house, old house) }
+
   obey(edit house, line) catch e {
     message = match e {
       Mistake(mistake) => mistake.message

@@ -46,6 +46,16 @@ pub type House {
   claim every guest: Guest {
     @diary.is_client(guest) == not is_put_off(guest, @departures)
   }
+  // Only playing a day changes what a bird knows, whom it admires, the diary or the books.
+  claim every method except [play_day, check_out, pick_up] { is_only_rearranged(old self, self) }
+
+spec fn is_only_rearranged(was: House, now: House) -> Bool {
+  now.day == was.day
+    and identical(now.diary, was.diary)
+    and identical(now.departures, was.departures)
+    and now.birds.size == was.birds.size
+    and every at, bird in now.birds { bird.thinks_like(was.birds[at]) }
+}
 
 spec fn are_apart(birds: [Bird]) -> Bool {
   every i, bird in birds {
