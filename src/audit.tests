@@ -27,7 +27,8 @@ pub type Audit {
   missed: List<Words> = [],
   points: Int = 0,
   takings: Int = 0,
-  reputation: Int = 30,  // This is in tenths of a star.
+  bills: List<Text> = [],  // These are the ends of the rows that the books have yet to show.
+  reputation: Int = 30,    // This is in tenths of a star.
   put_off: Set<Text> = Set(),
   promised: Map<Text, (Int, Int)> = Map(),  // These are the first and last days of stays to come.
   part: Part = :morning,
@@ -90,7 +91,7 @@ fn Audit.read_line(edit self, line: Str) {
     match @part {
       :morning => @read_morning(line)
       :arrival => @arrival.push(line)
-      :books => if line.starts_with("Takings") { expect number_between(line, "£", ".") == @takings }
+      :books => @read_books(line)
       :chatter => @read_chatter(line)
       :pickup => @read_pickup(line)
       :night => {
@@ -252,5 +253,14 @@ fn Audit.read_bill(edit self, line: Str) {
   if stars <= 2 { @put_off.add(@subject) }
   @reputation += (F64(10 * stars - @reputation) / 3.0).round().to_int() else panic("it's small")
   @takings += fee + tip
+  @bills.push(" {"*".repeat(stars)} £{fee} £{tip}")
   @pickups += 1
+}
+
+fn Audit.read_books(edit self, line: Str) {
+  if line.starts_with("Takings") {
+    expect number_between(line, "£", ".") == @takings and @bills.is_empty()
+  } else if line.contains("£") {
+    expect line.words().list().join(" ").ends_with(@bills.remove(0))
+  }
 }

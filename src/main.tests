@@ -83,3 +83,17 @@ test "a transcript in which a wish is granted keeps the rules" with scenarios {
     expect found.pickups == 2 and found.wishes == 1
   })
 }
+
+test "a transcript with splices at an accented word keeps the rules" with scenarios {
+  lessons = [
+    "Un café noir",
+    "Le café, s'il vous plaît!",
+    "Quel café affreux!",
+    "Mon café est froid.",
+  ]
+  input = lessons.map(lesson => "teach doom {lesson}\nhouse\nnext\n").join("").repeat(3)
+  with_game(() => {
+    transcript = run_command("--seed 3", input: input).stdout
+    expect transcript.contains(`newly spliced at "café"`) and audit(transcript).splices > 0
+  })
+}
