@@ -220,7 +220,6 @@ pub fn Bird.sleep(edit self, company: [Guest]) -> List<mind.Memory> {
         }
     }
 
-    prove Int(other) == at
     days = @familiarity.get(other) else 0
     @familiarity[other] = (days + if company.has(other) { 1 } else { -1 }).clamp(0, days_to_admire)
   }

@@ -36,6 +36,8 @@ pub fn talk(edit birds: [Bird], day: Int, edit rng: Rng) -> List<Remark> {
   var remarks = List<Remark>()
   for turn in plan_turns(birds, edit rng) {
     invariant every at, bird in birds { has_listened((old birds)[at], bird, remarks) }
+
+    // A remark is judged by the remarks before it, so no later one can vouch for it.
     invariant every at, remark in remarks { is_possible(remark, old birds, remarks[..at]) }
 
     spec before = birds

@@ -91,7 +91,7 @@ pub spec fn has_spent_day(was: Bird, now: Bird, birds: [Bird], remarks: [Remark]
 }
 
 // By the next morning, a phrase that got a reaction is no weaker, and any other is weaker or gone.
-// No phrase is marked in the morning, so the test of the old mark only matters to the proof.
+// The old mark is never set: an arrival has none, each night clears them, and no order sets one.
 pub spec fn fares_fairly(words: [Word], was: Bird, now: Bird, remarks: [Remark]) -> Bool {
   not now.mind.is_marked(words)
     and (knows_after(was, words, remarks) or not now.mind.has_phrase(words))

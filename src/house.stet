@@ -207,8 +207,7 @@ pub fn House.play_day(edit self) -> DayReport {
     booking.leaves == old @day or @diary.bookings.has(booking)
   }
 
-  // All that's said, by day or at pickup, follows from the morning and from what was said before
-  // it.
+  // All that's said, by day or at pickup, follows from the morning and the earlier remarks.
   claim every at, remark in result.remarks { is_possible(remark, old @birds, result.remarks[..at]) }
   claim every left in result.departures { is_honest(left, old @birds, result.remarks) }
 
@@ -231,6 +230,8 @@ pub fn House.play_day(edit self) -> DayReport {
   prove every left in departures { is_honest(left, old @birds, remarks) }
   spec stayers = @birds
   forgotten = settle(edit @birds, company)
+
+  // A bird that stays has listened to the day's talk, and then slept.
   prove every at, bird in @birds {
     any was in old @birds { has_spent_day(was, bird, old @birds, remarks) }
   } by {
@@ -246,6 +247,7 @@ pub fn House.play_day(edit self) -> DayReport {
     }
   }
 
+  // No bird that went home tonight is among tomorrow's arrivals.
   prove every guest: Guest {
     is_here(guest, @birds) == is_due(guest, @diary.bookings, day)
   }
@@ -295,14 +297,12 @@ fn check_in(edit birds: List<Bird>, diary: Diary, day: Int) {
   }
 
   for at, booking in diary.bookings {
-    invariant are_apart(birds)
     invariant every guest: Guest {
       is_here(guest, birds)
         == (is_due(guest, diary.bookings[..at], day) or is_due(guest, diary.bookings, day - 1))
     }
 
     if booking.arrives != day { continue }
-    prove not is_here(booking.guest, birds)
     proof has_room(birds, diary.bookings, booking)
     birds.push(Bird(booking.guest, cage_for_arrival(birds), day))
   }
@@ -315,7 +315,6 @@ proof fn has_room(birds: [Bird], bookings: [Booking], awaited: Booking) {
   claim birds.size < bookings.size
 
   booked = bookings.map(booking => booking.guest)
-  prove every booking in bookings { booked.has(booking.guest) }
   pigeonhole(birds, bird => bird.guest, booked)
 }
 
@@ -374,6 +373,8 @@ fn House.check_out(edit self) -> List<Departure> {
       @diary.bookings.has(other) == ((old @diary.bookings).has(other) and not due[..at].has(other))
     }
 
+    // The bird is still booked and its stay has begun, so it's there to be picked up.
+    prove @diary.bookings.has(booking) and is_due(booking.guest, @diary.bookings, @day)
     departures.push(@pick_up(booking))
   }
 
