@@ -29,6 +29,11 @@ test "better recitals bring more bookings" {
   expect season(1, seed).size < season(3, seed).size < season(5, seed).size
 }
 
+test "the house keeps up three bookings at worst, and fills every cage from 4.5 stars" {
+  steps: List<Reputation> = [10, 19, 20, 29, 30, 34, 35, 39, 40, 44, 45, 50]
+  expect steps.map(reputation => demand(reputation)) == [3, 3, 4, 4, 5, 5, 6, 6, 7, 7, 8, 8]
+}
+
 test "an unhappy owner never books again" (seed: Int) {
   guests = season(2, seed).map(stay => stay.guest)
   expect Set.of(guests).size == guests.size

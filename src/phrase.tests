@@ -32,6 +32,7 @@ test "a splice joins its sources at the word they share" {
 
 test "the shared word is printed with its accents, in any script, and even if it's all marks" {
   expect spliced("Un CAFÉ, merci", "Le café? Jamais") == `"Un CAFÉ? Jamais"`
+  expect spliced("Un Café noir", "le café! oui") == `"Un Café! oui"`
   expect spliced("Un cafe\u{301} noir", "café au lait") == "\"Un cafe\u{301} au lait\""
   expect spliced("Привет, «Мир» мой", "мир! труд") == `"Привет, «Мир! труд"`
   expect spliced("Pretty 🦜 here", "One 🦜 more") == `"Pretty 🦜 more"`
