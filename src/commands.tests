@@ -27,6 +27,29 @@ test "any phrase can be taught, and a lesson can be called off" {
   expect day.contains(`You, to Captain: "Où est la Mer? 🌊"`) and not day.contains("Cheer up")
 }
 
+// Mr Flint comes for Captain on day 7. He'd love to hear "sea", and can't abide "police".
+fn reaction_to(lesson: Str) -> Text {
+  var house = opening()
+  for _ in 0..6 { _ = house.type_line("next") }
+  _ = house.type_line("teach captain {lesson}")
+  pickup = house.type_line("next").join("\n").cut_text("--- Mr Flint comes").1 else ""
+  (_, some(after)) = pickup.cut_text("Captain: \"{lesson}\"\n") else panic("a lesson is firm")
+  after.lines()[0].trim()
+}
+
+const granted = "Mr Flint claps. That's just what was asked for!"
+
+test "an emoji or an invisible character beside a word doesn't hide it from the owner" {
+  expect reaction_to(each("I love the sea❤️", "The sea\u{200b} is calm")) == granted
+}
+
+test "a lesson in one emoji isn't taken for a lesson in another" {
+  var house = opening()
+  for line in ["teach doom ❤️", "next", "teach doom ☠️", "next"] { _ = house.type_line(line) }
+  known = house.type_line("look doom").join("\n")
+  expect known.contains(`"❤️"`) and known.contains(`"☠️"`)
+}
+
 test "drills bring back a forgotten vocabulary, one phrase at a time" {
   var house = opening()
   _ = house.type_line("cover doom")

@@ -74,6 +74,10 @@ test "there's no splice unless both sources add something to a shared word" {
   expect spliced("I want tea now", "More tea") is none
 }
 
+test "two different emoji aren't a shared word" {
+  expect spliced("Hot ☀️ is the day", "We ❤️ you") is none
+}
+
 test "any text is either refused or has words" (text: Text) {
   phrase = parse(text) catch _ { return }
   expect not phrase.words.is_empty() and phrase.words.all(word => not word.is_empty())
