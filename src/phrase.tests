@@ -9,7 +9,61 @@ fn spliced(first: Str, second: Str, seed: Int = 0) -> Text? {
 test "capitals, punctuation and spacing don't change how a phrase sounds" {
   expect known("  Who’s a   PRETTY girl, then?").words == ["who's", "a", "pretty", "girl", "then"]
   expect known("¡Olé, CAFÉ!").sounds_like(known("olé cafe\u{301}"))
+  expect known("po\u{ad}lice \u{200b} dog").words == ["police", "dog"]
   expect not known("good boy").sounds_like(known("boy good"))
+}
+
+// Words that a reader can tell apart. Many take several code points, and share some of them.
+table Distinct | typed: Str {
+  sea          | "sea"
+  seas         | "sea's"
+  ki           | "कि"
+  kee          | "की"
+  parrot       | "🦜"
+  heart        | "❤\u{fe0f}"
+  skull        | "☠\u{fe0f}"
+  astronaut    | "👩\u{200d}🚀"
+  cook         | "👩\u{200d}🍳"
+  thumb_up     | "👍🏽"
+  thumb_down   | "👎🏽"
+  france       | "🇫🇷"
+  england      | "🏴\u{e0067}\u{e0062}\u{e0065}\u{e006e}\u{e0067}\u{e007f}"
+  scotland     | "🏴\u{e0067}\u{e0062}\u{e0073}\u{e0063}\u{e0074}\u{e007f}"
+}
+
+// What may stand beside a word without changing it.
+table Trimming | typed: Str {
+  stop         | "."
+  quote        | "“"
+  shriek       | "‼\u{fe0f}"
+  zero_width   | "\u{200b}"
+  soft_hyphen  | "\u{ad}"
+  text_style   | "\u{fe0e}"
+}
+
+type Dressed { before: List<Trimming>, word: Distinct, after: List<Trimming> }
+
+fn Dressed.phrase(self) -> Phrase {
+  before = @before.map(trimming => copy trimming.typed).join("")
+  known(before + @word.typed + @after.map(trimming => copy trimming.typed).join(""))
+}
+
+test "two words sound alike just if a reader sees the same word" (one: Dressed, other: Dressed) {
+  expect one.phrase().sounds_like(other.phrase()) == (one.word == other.word)
+  expect one.phrase().sounds_like(known(one.word.typed))
+}
+
+test "every picture is a word of its own, and hides no word that it touches" {
+  var sounds = Set<Word>()
+  for code in 0x2500..0x1fb00 {
+    picture = Char.of(u32(code)) else continue
+    if unicode.category(picture) != :other_symbol { continue }
+
+    drawn = known("{picture}\u{fe0f}")
+    expect drawn.sounds_like(known("{picture}")) and not sounds.has(drawn.words[0])
+    expect known("{picture}\u{fe0f}sea{picture}\u{fe0f}").words == ["sea"]
+    sounds.add(drawn.words[0])
+  }
 }
 
 test "a phrase is printed as it was typed, in one pair of quotes" {
@@ -20,7 +74,7 @@ test "a phrase is printed as it was typed, in one pair of quotes" {
 
 test "any script or noise can be said, but not a blank or a control character" {
   expect known("こんにちは 🦜 !!!").words == ["こんにちは", "🦜", "!!!"]
-  expect parse(each("", " \t", `""`, `" "`)) fails :blank
+  expect parse(each("", " \t", `""`, `" "`, "\u{200b} \u{feff}")) fails :blank
   expect parse("red \u{1b}[31m") fails :control_characters
 }
 
