@@ -19,8 +19,8 @@
 
 ## Other rules
 The game's `rules` and `help` commands give the rest.
-- Phrases are compared by their words, without capitals or the punctuation around each word. A word
-  that's all marks, such as an emoji, is a word too.
+- Phrases are compared by their words, without capitals, invisible characters, or the punctuation
+  and symbols around each word. An emoji or other marks that stand alone are a word too.
 - A lesson may be of any length and in any script, but can't be blank or have control characters.
 - Each source of a splice adds at least one word besides the shared one.
 - Orders take effect when the day is played, and can be changed until then. Cages, covers and toys

@@ -17,12 +17,14 @@ pub table Unsayable  | message: Str {
 }
 
 pub fn parse(text: Str) -> Phrase {
-  written = unicode.words(without_quotes(unicode.trim(text))).map(token => copy token)
-  if written.is_empty() { fail Unsayable.blank }
-  if written.any(token => token.char_list().any(c => c.is_unsafe_to_print())) {
+  tokens = unicode.words(without_quotes(unicode.trim(text)))
+  if tokens.any(token => token.char_list().any(c => c.is_unsafe_to_print())) {
     fail Unsayable.control_characters
   }
 
+  written =
+    tokens.filter(token => find_span(token, is_visible) is not none).map(token => copy token)
+  if written.is_empty() { fail Unsayable.blank }
   Phrase { words: written.map(token => as_heard(token)), written }
 }
 
@@ -40,12 +42,48 @@ fn without_quotes(text: Str) -> Str {
   text
 }
 
-fn is_mark(c: Char) -> Bool { unicode.is_punctuation_or_symbol(c) }
+fn is_visible(c: Char) -> Bool { not unicode.is_default_ignorable(c) }
+fn is_spoken(c: Char) -> Bool { is_visible(c) and not unicode.is_punctuation_or_symbol(c) }
+fn is_picture(c: Char) -> Bool { unicode.category(c) == :other_symbol }
 
-// A token that's all marks, such as an emoji, is a noise, and counts as a word of its own.
+// These are invisible, but they tell the flags of England, Scotland and Wales apart.
+fn is_flag_tag(c: Char) -> Bool { c is '\u{e0020}'..='\u{e007f}' }
+
+// A range of bytes in a token.
+data Span { start: Size, end: Size }
+
+// Goes from the first character that fits to the last. A character is what a reader sees as one,
+// such as a whole emoji, and is judged by its first code point.
+fn find_span(token: Str, fits: fn(Char) -> Bool) -> Span? {
+  var span: Span? = none, at = 0
+  for character in unicode.graphemes(token) {
+    if fits(character.char_list()[0]) {
+      span = Span { start: span?.start else at, end: at + character.size }
+    }
+
+    at += character.size
+  }
+
+  span
+}
+
+// The token without the marks around it. One that's all marks is a noise, and counts as a word of
+// its own, which is its emoji if it has any.
+fn find_word(token: Str) -> Span {
+  find_span(token, is_spoken)
+    else find_span(token, is_picture)
+    else find_span(token, is_visible)
+    else panic("a phrase has no invisible token")
+}
+
 fn as_heard(token: Str) -> Word {
-  bare = unicode.trim_where(token, is_mark)
-  unicode.name_key(if bare.is_empty() { token } else { bare }).replace("’", "'")
+  word = find_word(token)
+  var spelling = ""
+  for c in token[word.start..word.end].chars {
+    if is_visible(c) or is_flag_tag(c) { spelling.push_char(c) }
+  }
+
+  unicode.name_key(spelling).replace("’", "'")
 }
 
 pub fn Phrase.sounds_like(self, other: Phrase) -> Bool { @words == other.words }
@@ -100,7 +138,5 @@ pub fn splice(first: Phrase, second: Phrase, joint: Joint) -> Phrase {
 // Spells a shared word with the capitals that lead up to it, and the punctuation that follows it.
 // This is only a proposal, which `splice` takes if it still sounds like that word.
 fn blend(leaving: Str, entering: Str) -> Text {
-  (spelling, _) = unicode.split_suffix_where(leaving, is_mark)
-  (_, marks) = unicode.split_suffix_where(entering, is_mark)
-  spelling + marks
+  leaving[..find_word(leaving).end] + entering[find_word(entering).end..]
 }
