@@ -43,6 +43,11 @@ test "an emoji or an invisible character beside a word doesn't hide it from the 
   expect reaction_to(each("I love the sea❤️", "The sea\u{200b} is calm")) == granted
 }
 
+test "an owner hears a word that a dash, an ellipsis or a comma ties to the next" {
+  expect reaction_to(each("The sea—my home!", "The sea...my home", "Sun,sea,sand")) == granted
+  expect reaction_to("Police—help!") == `Mr Flint turns purple at the word "police".`
+}
+
 test "a lesson in one emoji isn't taken for a lesson in another" {
   var house = opening()
   for line in ["teach doom ❤️", "next", "teach doom ☠️", "next"] { _ = house.type_line(line) }
