@@ -66,6 +66,58 @@ test "every picture is a word of its own, and hides no word that it touches" {
   }
 }
 
+// What people type between one word and the next.
+table Gap    | typed: Str {
+  space      | " "
+  stop       | ". "
+  comma      | ","
+  semicolon  | ";"
+  colon      | ":"
+  shout      | "!"
+  question   | "?\""
+  slash      | "/"
+  em_dash    | "—"
+  en_dash    | "–"
+  hyphens    | "--"
+  dots       | "..."
+  ellipsis   | "…"
+  wide_comma | "，"
+  wide_stop  | "。"
+  heart      | "❤\u{fe0f}"
+}
+
+// Each of these is one word, whatever marks it has inside.
+table Whole  | typed: Str {
+  sea        | "sea"
+  possessive | "sea's"
+  compound   | "sea-dog"
+  initials   | "h.m.s"
+  chinese    | "海"
+}
+
+// The words with their gaps, between "so" and "then".
+fn run_on(pieces: [(Whole, Gap)]) -> Text {
+  "so {pieces.map(((word, gap)) => word.typed + gap.typed).join("")}then"
+}
+
+test "a phrase has the words that were typed, whatever parts them" (pieces: [(Whole, Gap)]) {
+  said = known(run_on(pieces))
+  expect said.words[1..said.words.size - 1] == pieces.map(((word, _)) => copy word.typed)
+  expect said.quoted() == "\"{run_on(pieces)}\""
+}
+
+test "a splice reads as the words that it has" (start: [(Whole, Gap)], end: [(Whole, Gap)]) {
+  first = known(run_on(start))
+  second = known(run_on(end))
+  var rng = random.new(0)
+  made = splice(first, second, find_joint(first, second, edit rng) else return)
+  expect known(made.quoted()).words == made.words
+}
+
+test "a number keeps its commas and colons" {
+  expect known("1,000 at 9:30,sharp,2").words == ["1,000", "at", "9:30", "sharp", "2"]
+}
+
 test "a phrase is printed as it was typed, in one pair of quotes" {
   expect known("Hello,  Sailor!").quoted() == `"Hello, Sailor!"`
   expect known(`"Hello, Sailor!"`).quoted() == `"Hello, Sailor!"`
@@ -81,6 +133,7 @@ test "any script or noise can be said, but not a blank or a control character" {
 test "a splice joins its sources at the word they share" {
   expect spliced("Polly wants a cracker!", "He wants revenge.") == `"Polly wants revenge."`
   expect spliced("Mind the gap.", "The Lord is my shepherd.") == `"Mind the Lord is my shepherd."`
+  expect spliced("Hello—sailor, dear", "A sailor...is drunk") == `"Hello—sailor...is drunk"`
   expect spliced("Hello, sailor!", "This sailor is drunk.") == `"Hello, sailor is drunk."`
 }
 
