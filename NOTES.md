@@ -21,6 +21,8 @@
 The game's `rules` and `help` commands give the rest.
 - Phrases are compared by their words, without capitals, invisible characters, or the punctuation
   and symbols around each word. An emoji or other marks that stand alone are a word too.
+- Even without a space, words are parted by a dash, an ellipsis, an emoji, a slash or any of
+  `, ; : ! ?`. But "sea-dog", "sea's", "H.M.S.", "1,000" and "9:30" are one word each.
 - A lesson may be of any length and in any script, but can't be blank or have control characters.
 - Each source of a splice adds at least one word besides the shared one.
 - Orders take effect when the day is played, and can be changed until then. Cages, covers and toys

@@ -5,7 +5,7 @@ import unicode
 // A word as a bird hears it, with no capitals and no punctuation around it.
 pub type Word = Text
 
-// `written` has each of the words as it's printed.
+// `written` has each of the words as it's printed, with the space after it if there is one.
 pub type Phrase { pub readonly words: List<Word>, written: List<Text> }
   where words.size == written.size
   // What the player reads is what the birds hear, word for word.
@@ -22,8 +22,13 @@ pub fn parse(text: Str) -> Phrase {
     fail Unsayable.control_characters
   }
 
-  written =
-    tokens.filter(token => find_span(token, is_visible) is not none).map(token => copy token)
+  var written = List<Text>()
+  for token in tokens {
+    if find_span(token, is_visible) is none { continue }
+    if not written.is_empty() { written[written.size - 1].add(" ") }
+    written += split_at_pauses(token)
+  }
+
   if written.is_empty() { fail Unsayable.blank }
   Phrase { words: written.map(token => as_heard(token)), written }
 }
@@ -42,12 +47,48 @@ fn without_quotes(text: Str) -> Str {
   text
 }
 
-fn is_visible(c: Char) -> Bool { not unicode.is_default_ignorable(c) }
+fn is_visible(c: Char) -> Bool { not (c.is_space() or unicode.is_default_ignorable(c)) }
 fn is_spoken(c: Char) -> Bool { is_visible(c) and not unicode.is_punctuation_or_symbol(c) }
 fn is_picture(c: Char) -> Bool { unicode.category(c) == :other_symbol }
 
 // These are invisible, but they tell the flags of England, Scotland and Wales apart.
 fn is_flag_tag(c: Char) -> Bool { c is '\u{e0020}'..='\u{e007f}' }
+
+const pauses = ",;:!?/–—―…，、。；：！？"
+
+// Whether these marks part two words even without a space. A hyphen, an apostrophe or one full stop
+// doesn't, and neither does the mark in 1,000, 9:30 or 1/2.
+fn is_pause(before: Char, marks: Str, after: Char) -> Bool {
+  if before.is_digit() and marks is "," | ":" | "/" and after.is_digit() { return false }
+  marks.contains("..")
+    or marks.contains("--")
+    or marks.char_list().any(c => pauses.contains("{c}") or is_picture(c))
+}
+
+// Makes "sea—" and "home!" of "sea—home!".
+fn split_at_pauses(token: Str) -> List<Text> {
+  var pieces = List<Text>(), start = 0, at = 0
+  var last_spoken: Char? = none, marks = ""
+  for character in unicode.graphemes(token) {
+    c = character.char_list()[0]
+    if is_spoken(c) {
+      if last_spoken is some(before) and is_pause(before, marks, c) {
+        pieces.push(token[start..at])
+        start = at
+      }
+
+      last_spoken = c
+      marks.clear()
+    } else {
+      marks.add(character)
+    }
+
+    at += character.size
+  }
+
+  pieces.push(token[start..])
+  pieces
+}
 
 // A range of bytes in a token.
 data Span { start: Size, end: Size }
@@ -88,7 +129,7 @@ fn as_heard(token: Str) -> Word {
 
 pub fn Phrase.sounds_like(self, other: Phrase) -> Bool { @words == other.words }
 
-pub fn Phrase.quoted(self) -> Text { "\"{@written.join(" ")}\"" }
+pub fn Phrase.quoted(self) -> Text { "\"{@written.join("")}\"" }
 
 // Where a splice leaves its first source, and where it enters its second.
 pub data Joint { leave: Size, enter: Size }
