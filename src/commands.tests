@@ -55,6 +55,14 @@ test "a lesson in one emoji isn't taken for a lesson in another" {
   expect known.contains(`"❤️"`) and known.contains(`"☠️"`)
 }
 
+test "a bird with the bell says nothing back to its roommates" {
+  var house = opening()
+  for line in ["toy doom bell", "move doom 1"] { _ = house.type_line(line) }
+  for _ in 0..10 {
+    expect not house.type_line("next").join(" ").contains("Doom says it back")
+  }
+}
+
 test "drills bring back a forgotten vocabulary, one phrase at a time" {
   var house = opening()
   _ = house.type_line("cover doom")
