@@ -114,6 +114,12 @@ pub spec fn delights(listener: Guest, voice: Voice) -> Bool {
   voice is :bird(_) or voice == :lesson(listener)
 }
 
+// Outside its own lesson, a bird with the puzzle doesn't respond at all, and one with the bell says
+// nothing back.
+pub spec fn Bird.toy_allows(self, response: Response, voice: Voice) -> Bool {
+  voice == :lesson(@guest) or (@toy != :puzzle and (@toy != :bell or response != :echoes))
+}
+
 pub fn Bird.hear(edit self, sound: Sound, day: Int, edit rng: Rng) -> Response? {
   // Nothing reaches a bird under a cover or in another room.
   claim if old @is_covered or room_of(old @cage) != sound.room {
@@ -130,6 +136,8 @@ pub fn Bird.hear(edit self, sound: Sound, day: Int, edit rng: Rng) -> Response? 
   claim if sound.voice is :bird(speaker) and not (old self).looks_up_to(speaker) {
     result != :copies and @mind.memories.size == old @mind.memories.size
   }
+
+  claim if result is some(response) { (old self).toy_allows(response, sound.voice) }
 
   // It learns the phrase if it copies it, and changes no other.
   claim every words: List<Word> {

@@ -57,7 +57,8 @@ pub fn talk(edit birds: [Bird], day: Int, edit rng: Rng) -> List<Remark> {
 }
 
 spec fn may_take(turn: Turn, birds: [Bird]) -> Bool {
-  if turn is :speech(at) { at < birds.size and not birds[at].is_covered } else { true }
+  :speech(at) = turn else return true
+  at < birds.size and not birds[at].is_covered and birds[at].toy != :bell
 }
 
 // Lessons come first, then the radio, and then the birds in any order.

@@ -117,10 +117,12 @@ pub spec fn is_possible(remark: Remark, birds: [Bird], earlier: [Remark]) -> Boo
   }
 }
 
-// The speaker already has each word, and knows the phrase or both sources of its splice.
+// The speaker has no bell, already has each word, and knows the phrase or both sources of its
+// splice.
 pub spec fn could_say(bird: Bird, remark: Remark, earlier: [Remark]) -> Bool {
   said = remark.sound.saying.phrase
   is_in_earshot(bird, remark)
+    and bird.toy != :bell
     and remark.is_mirrored == (bird.toy == :mirror)
     and traces_back(said, bird, earlier)
     and if remark.splice is some(splice) {
@@ -144,6 +146,7 @@ pub spec fn has_fair_responses(remark: Remark, birds: [Bird]) -> Bool {
 pub spec fn could_respond(bird: Bird, response: Response, sound: Sound) -> Bool {
   not bird.is_covered
     and room_of(bird.cage) == sound.room
+    and bird.toy_allows(response, sound.voice)
     and if sound.voice is :bird(speaker) {
       speaker != bird.guest and (response != :copies or bird.looks_up_to(speaker))
     } else {
