@@ -174,7 +174,7 @@ fn Bird.respond(self, sound: Sound, edit rng: Rng) -> Response? {
   if not is_known and rng.below(100) < @copy_chance(sound.voice) { return :copies }
 
   :bird(speaker) = sound.voice else return none
-  if is_known and rng.below(100) < echo_chance { return :echoes }
+  if is_known and @toy != :bell and rng.below(100) < echo_chance { return :echoes }
   applause_chance = if @admires(speaker) { applaud_idol_chance } else { applaud_other_chance }
   if rng.below(100) < applause_chance { :applauds } else { none }
 }
