@@ -48,6 +48,38 @@ test "an owner hears a word that a dash, an ellipsis or a comma ties to the next
   expect reaction_to("Police—help!") == `Mr Flint turns purple at the word "police".`
 }
 
+// With seed 1, Miss Honeywell comes for Button on day 10. She'd love to hear "rainbow", and can't
+// abide "damn", "hate" or "gin". This is her reaction to a last lesson, and then her bill.
+fn honeywell_on(lesson: Str) -> (Text, Text) {
+  var house = House(1)
+  for _ in 0..9 { _ = house.type_line("next") }
+  _ = house.type_line("teach button {lesson}")
+  pickup = house.type_line("next").join("\n").cut_text("--- Miss Honeywell comes").1 else ""
+  (_, some(after)) = pickup.cut_text("Button: \"{lesson}\"\n") else panic("a lesson is firm")
+  lines = after.lines()
+  (lines[0].trim(), lines.first_where(line => line.contains(" pays "))?.trim() else "")
+}
+
+test "a wish is granted by a word beside an apostrophe or a hyphen" {
+  (reaction, bill) =
+    honeywell_on(each("The rainbow's end", "The rainbow’s end", "Rainbow-coloured socks"))
+  expect reaction == "Miss Honeywell claps. That's just what was asked for!"
+  expect bill == "4 stars. Miss Honeywell pays £30, tips £36 and would book again."
+}
+
+test "a sore word beside a hyphen offends, and outweighs a wish" {
+  (lesson, sore_word) = each(("Self-hate", "hate"), ("Rainbow-gin", "gin"))
+  (reaction, bill) = honeywell_on(lesson)
+  expect reaction == "Miss Honeywell turns purple at the word \"{sore_word}\"."
+  expect bill == "2 stars. Miss Honeywell pays £30, tips £12 and won't be back."
+}
+
+test "a longer word that only begins with the owner's is an ordinary stray" {
+  (reaction, bill) = honeywell_on(each("Two rainbows", "Ginger"))
+  expect reaction == "Miss Honeywell gives you a long look."
+  expect bill == "2 stars. Miss Honeywell pays £30, tips £20 and won't be back."
+}
+
 test "a lesson in one emoji isn't taken for a lesson in another" {
   var house = opening()
   for line in ["teach doom ❤️", "next", "teach doom ☠️", "next"] { _ = house.type_line(line) }
