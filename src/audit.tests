@@ -215,6 +215,11 @@ fn Audit.read_pickup(edit self, line: Str) {
   }
 }
 
+// An owner hears a whole word, or a whole part of one between hyphens or apostrophes.
+fn is_heard_in(said: Words, word: Str) -> Bool {
+  " {said.join(" ")} ".replace("-", " ").replace("'", " ").contains(" {word} ")
+}
+
 fn Audit.read_reaction(edit self, line: Str) {
   said = @recital.last() else panic("an owner reacted before the bird spoke")
   boarder = @boarder(@subject)
@@ -222,11 +227,11 @@ fn Audit.read_reaction(edit self, line: Str) {
   expect is_pleased == boarder.home.has(said)
   if is_pleased { return }
 
-  is_rude = said.any(word => boarder.sore_words.has(word))
-  is_wished_for = not is_rude and boarder.wish is some(word) and said.has(word)
+  is_rude = boarder.sore_words.any(word => is_heard_in(said, word))
+  is_wished_for = not is_rude and boarder.wish is some(word) and is_heard_in(said, word)
   expect line.contains("turns purple") == is_rude and line.contains("claps") == is_wished_for
   if is_rude {
-    expect said.has(first_quote(line)[0]) and boarder.sore_words.has(first_quote(line)[0])
+    expect is_heard_in(said, first_quote(line)[0]) and boarder.sore_words.has(first_quote(line)[0])
     @points -= 35
   } else if is_wished_for {
     @boarder(@subject).wish = none

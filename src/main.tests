@@ -84,6 +84,24 @@ test "a transcript in which a wish is granted keeps the rules" with scenarios {
   })
 }
 
+// A season in which each bird that's there is offered a lesson every day, until the lessons run
+// out.
+fn studious_season(lesson_for: fn(Guest) -> Text) -> Text {
+  lessons = Guest.all.map(guest => "teach {guest.name} {lesson_for(guest)}\n")
+  "{lessons.join("")}house\nnext\n".repeat(35)
+}
+
+test "a transcript with owners' words inside longer ones keeps the rules" with scenarios {
+  input = studious_season(guest => {
+    owner = guest.owner()
+    if Int(guest) % 2 == 0 { "The {owner.fond_word}'s end" } else { "Self-{owner.sore_words[0]}" }
+  })
+
+  with_game(() => {
+    expect audit(run_command("--seed 3", input: input).stdout).wishes > 0
+  })
+}
+
 test "a transcript with splices at an accented word keeps the rules" with scenarios {
   lessons = [
     "Un café noir",

@@ -42,3 +42,45 @@ test "a wish is granted once, and not by a scandal" {
   expect verdict_with(["Amen to that.", "Amen again."]).reactions[5].1 == :puzzled
   expect verdict_with(["Rum, amen."]).reactions[4].1 == :scandalized("rum")
 }
+
+table Stem | typed: Str {
+  sore     | "Rum"
+  wished   | "amen"
+  letter   | "d"
+  accented | "café"
+}
+
+// What may stand between two stems, and whether an owner hears each of them by itself.
+table Link     | typed: Str | is_break: Bool {
+  space        | " "        | true
+  hyphen       | "-"        | true
+  true_hyphen  | "\u{2010}" | true
+  no_break     | "\u{2011}" | true
+  straight     | "'"        | true
+  curly        | "’"        | true
+  curly_open   | "‘"        | true
+  curly_letter | "\u{2bc}"  | true
+  nothing      | ""         | false
+  soft_hyphen  | "\u{ad}"   | false
+  stop         | "."        | false
+  underscore   | "_"        | false
+}
+
+test "an owner hears whole words and whole parts, and nothing else" (pieces: [(Stem, Link)]) {
+  var line = "so ", heard = List<List<Stem>>(), part = List<Stem>()
+  for (stem, link) in pieces {
+    line += stem.typed + link.typed
+    part.push(stem)
+    if link.is_break { heard.push(replace(edit part, [])) }
+  }
+
+  expected: Reaction = if heard.has([:sore]) {
+    :scandalized("rum")
+  } else if heard.has([:wished]) {
+    :delighted
+  } else {
+    :puzzled
+  }
+
+  expect verdict_on(["{line}then"]).reactions[0].1 == expected
+}
