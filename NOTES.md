@@ -8,9 +8,9 @@
 - Should steady reviews bring the reputation all the way? It's rounded to a tenth of a star, and so
   stops a tenth short. Four-star reviews take it from 3.0 to 3.9, which allows six bookings, and
   never to 4.0, which allows seven. Rounding toward the review would get there.
-- The spec doesn't say what a word is. Should "sea's" or "sea-dog" count as "sea"? They don't, for a
-  wish or a sore word. Should a lone "!" be ignored? It's a word, so "Hand over the rum !" is a
-  stray. And Chinese or Thai is parted only at spaces and punctuation, so it's rarely spliced.
+- The spec doesn't say what a word is. Should a lone "!" be ignored? It's a word, so "Hand over the
+  rum !" is a stray. And Chinese or Thai is parted only at spaces and punctuation, so it's rarely
+  spliced.
 - Should the bell stop copying too? A bird with it "still listens", so it may copy a companion, and
   that counts as a reaction for both.
 - Should moving a covered bird upset it more? A day under a cover costs the same mood wherever it's
@@ -19,7 +19,8 @@
 ## Rules that must always hold
 1. Every word a bird says traces back to something it arrived knowing or could hear.
 2. A spliced phrase joins its two sources at a word they share.
-3. Owners react only to what the bird actually says during pickup.
+3. Owners react only to what the bird actually says during pickup. They're offended or delighted
+   only by a word, or a whole part of one, that it says then.
 4. A bird hears nothing from under a cover or from another room, and copies only companions that it
    admires.
 5. A phrase that gets no reaction fades until it's forgotten, and one that gets a reaction doesn't
@@ -32,7 +33,10 @@ The game's `rules` and `help` commands give the rest.
 - Phrases are compared by their words, without capitals, invisible characters, or the punctuation
   and symbols around each word. An emoji or other marks that stand alone are a word too.
 - Even without a space, words are parted by a dash, an ellipsis, an emoji, a slash or any of
-  `, ; : ! ?`. But "sea-dog", "sea's", "H.M.S.", "1,000" and "9:30" are one word each.
+  `, ; : ! ?`. But "sea-dog", "sea's", "H.M.S.", "1,000" and "9:30" are one word each to a bird,
+  which doesn't splice "sea-dog" or "sea's" with "sea".
+- An offended owner names the first of their own sore words that the phrase has. Offense outweighs a
+  wish in the same phrase.
 - A lesson may be of any length and in any script, but can't be blank or have control characters.
 - Each source of a splice adds at least one word besides the shared one.
 - Orders take effect when the day is played, and can be changed until then. Cages, covers and toys

@@ -127,6 +127,14 @@ fn as_heard(token: Str) -> Word {
   unicode.name_key(spelling).replace("’", "'")
 }
 
+fn is_hyphen(c: Char) -> Bool { c is '-' | '\u{2010}' | '\u{2011}' }
+fn is_apostrophe(c: Char) -> Bool { c is '\'' | '’' | '‘' | '\u{2bc}' }
+
+// Makes "sea", "dog" and "s" of "sea-dog's". Owners hear these, but birds don't.
+pub fn parts_of(word: Word) -> List<Word> {
+  unicode.split_where(word, c => is_hyphen(c) or is_apostrophe(c)).map(part => copy part)
+}
+
 pub fn Phrase.sounds_like(self, other: Phrase) -> Bool { @words == other.words }
 
 pub fn Phrase.quoted(self) -> Text { "\"{@written.join("")}\"" }

@@ -181,6 +181,11 @@ test "there's no splice unless both sources add something to a shared word" {
   expect spliced("I want tea now", "More tea") is none
 }
 
+test "a word with a hyphen or an apostrophe isn't spliced with its parts" {
+  whole = each("An old sea-dog barks", "The old sea's calm")
+  expect spliced(whole, "A sea view") is none and spliced("A sea view", whole) is none
+}
+
 test "two different emoji aren't a shared word" {
   expect spliced("Hot ☀️ is the day", "We ❤️ you") is none
 }

@@ -1,5 +1,5 @@
 // What an owner makes of a recital. This module never sees the bird, only what it said.
-import ./phrase { Phrase, Word }
+import ./phrase { Phrase, Word, parts_of }
 
 pub const full_tip = 40
 
@@ -30,6 +30,11 @@ pub fn Verdict.recital(self) -> List<Phrase> { @reactions.map(((said, _)) => sai
 
 spec fn includes(phrases: [Phrase], wanted: Phrase) -> Bool {
   any other in phrases { other.words == wanted.words }
+}
+
+// The word is a whole word of the phrase, or a whole part of one.
+spec fn is_heard_in(said: Phrase, word: Word) -> Bool {
+  any whole in said.words { whole == word or parts_of(whole).has(word) }
 }
 
 pub fn judge(expected: Expectations, recital: [Phrase]) -> Verdict {
@@ -81,7 +86,7 @@ pub fn judge(expected: Expectations, recital: [Phrase]) -> Verdict {
 
 spec fn is_fair(expected: Expectations, said: Phrase, reaction: Reaction) -> Bool {
   (reaction is :familiar) == includes(expected.vocabulary, said) and match reaction {
-    :scandalized(word) => said.words.has(word) and expected.sore_words.has(word)
+    :scandalized(word) => is_heard_in(said, word) and expected.sore_words.has(word)
     :delighted => grants_wish(expected, said)
     :puzzled => is_polite(expected, said)
     :familiar => true
@@ -89,12 +94,12 @@ spec fn is_fair(expected: Expectations, said: Phrase, reaction: Reaction) -> Boo
 }
 
 spec fn is_polite(expected: Expectations, said: Phrase) -> Bool {
-  every word in said.words { not expected.sore_words.has(word) }
+  every word in expected.sore_words { not is_heard_in(said, word) }
 }
 
 spec fn grants_wish(expected: Expectations, said: Phrase) -> Bool {
   expected.wish is some(word)
-    and said.words.has(word)
+    and is_heard_in(said, word)
     and is_polite(expected, said)
     and not includes(expected.vocabulary, said)
 }
@@ -113,11 +118,24 @@ spec fn score_of(reactions: [(Phrase, Reaction)]) -> Int {
 
 fn react(expected: Expectations, wish: Word?, said: Phrase) -> Reaction {
   if expected.vocabulary.any(own => own.sounds_like(said)) { return :familiar }
-  if said.words.first_where(word => expected.sore_words.has(word)) is some(word) {
-    return :scandalized(word)
+  if listen_for(expected.sore_words, said) is some(word) { return :scandalized(word) }
+  if wish is some(word) and listen_for([word], said) is not none { :delighted } else { :puzzled }
+}
+
+// Returns the first of these words that the owner hears in the phrase.
+fn listen_for(wanted: [Word], said: Phrase) -> Word? {
+  claim if result is some(word) {
+    wanted.has(word) and is_heard_in(said, word)
+  } else {
+    every word in wanted { not is_heard_in(said, word) }
   }
 
-  if wish is some(word) and said.words.has(word) { :delighted } else { :puzzled }
+  for whole in said.words {
+    if wanted.has(whole) { return whole }
+    if parts_of(whole).first_where(part => wanted.has(part)) is some(part) { return part }
+  }
+
+  none
 }
 
 table points(reaction: Reaction) -> Int {

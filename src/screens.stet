@@ -183,6 +183,11 @@ pub fn rules() -> List<Text> {
       of all. Their stars make your reputation, which brings the bookings.
       """,
     """
+      An owner hears a word that they wish for or can't abide only if it's a whole word, or a whole
+      part of one between hyphens or apostrophes. So "rainbow's" and "rainbow-coloured" count as
+      "rainbow", but "rainbows" doesn't, and "ginger" isn't "gin".
+      """,
+    """
       Company and toys cheer a bird. Solitude, covers and changing rooms upset it. A sulking bird
       talks less, and holds back about half of its recital.
       """,

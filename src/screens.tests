@@ -52,3 +52,7 @@ test "the diary lists the birds on their way too" {
 }
 
 test "the rules fit the screen" { expect rules().all(line => line.size <= prose.line_width) }
+
+test "the rules say which words an owner hears" {
+  expect rules().join(" ").contains("a whole part of one between hyphens or apostrophes")
+}
