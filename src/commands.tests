@@ -95,6 +95,20 @@ test "a bird with the bell says nothing back to its roommates" {
   }
 }
 
+test "three stars lift a reputation of 2.9, and bring the fifth booking" {
+  var house = House(9)
+  for _ in 0..13 { _ = house.type_line("next") }
+  expect house.type_line("diary").has("At 3.0 stars, you can keep up 5 bookings at once.")
+}
+
+test "three stars lower a reputation of 3.1" {
+  var house = House(16)
+  for _ in 0..8 { _ = house.type_line("next") }
+  expect house.diary.reputation == 31
+  expect house.type_line("next").any(line => line.starts_with("  3 stars. Reverend Plum"))
+  expect house.diary.reputation == 30
+}
+
 test "drills bring back a forgotten vocabulary, one phrase at a time" {
   var house = opening()
   _ = house.type_line("cover doom")

@@ -53,3 +53,18 @@ test "a review moves the reputation a third of the way" {
   diary.check_out(:doom, 1)
   expect diary.reputation == 28 and diary.waiting == [:polly]
 }
+
+fn after_review(reputation: Reputation, stars: Stars) -> Reputation {
+  booking = Booking { guest: :polly, arrives: 1, leaves: 7, has_wish: false }
+  var diary = Diary { bookings: [booking], reputation, waiting: [] }
+  diary.check_out(:polly, stars)
+  diary.reputation
+}
+
+test "steady reviews bring the reputation all the way" {
+  var reputation: Reputation = 30
+  for expected in [33, 35, 37, 38, 39, 40, 40] {
+    reputation = after_review(reputation, 4)
+    expect reputation == expected
+  }
+}
