@@ -141,7 +141,8 @@ pub spec fn reviewed(reputation: Int, stars: Int) -> Int {
 pub fn Diary.check_out(edit self, guest: Guest, stars: Stars) {
   proved require is_booked(guest, @bookings)
 
-  // A review pulls the reputation toward itself, and never past itself.
+  // A review pulls the reputation toward itself unless they're equal, and never past itself.
+  claim @reputation != old @reputation or @reputation == stars * 10
   claim min(old @reputation, stars * 10) <= @reputation <= max(old @reputation, stars * 10)
   claim @reputation == reviewed(old @reputation, stars)
 
