@@ -5,9 +5,6 @@
 - The spec doesn't ask for saved games, so there are none.
 - Owners "expect the same vocabulary back", yet the player may teach any phrase. So some owners ask
   for one new phrase with a given word in it. Every other new phrase counts against the tip.
-- Should steady reviews bring the reputation all the way? It's rounded to a tenth of a star, and so
-  stops a tenth short. Four-star reviews take it from 3.0 to 3.9, which allows six bookings, and
-  never to 4.0, which allows seven. Rounding toward the review would get there.
 - The spec doesn't say what a word is. Should a lone "!" be ignored? It's a word, so "Hand over the
   rum !" is a stray. And Chinese or Thai is parted only at spaces and punctuation, so it's rarely
   spliced.
@@ -27,6 +24,7 @@
    fade that night.
 6. Every bird has a cage to itself, and goes home once, on the promised day, after a week or two.
 7. An order that's refused changes nothing.
+8. A review moves the reputation toward itself unless they're equal, and never past itself.
 
 ## Other rules
 The game's `rules` and `help` commands give the rest.
@@ -53,7 +51,8 @@ The game's `rules` and `help` commands give the rest.
   phrase, 15 for a stray and 35 for a stray with a sore word, and gains 25 for a granted wish. The
   tip is £40 for each 100 points, rounded down.
 - Two to five stars take 30, 55, 80 and 100 points. Each review moves the reputation a third of the
-  way toward it, to the nearest tenth. An owner who gives one or two stars never books again.
+  way toward it, to the nearest tenth, but by at least a tenth unless they're equal. An owner who
+  gives one or two stars never books again.
 - A bird that comes back arrives with its original vocabulary.
 - The season ends when the last booked bird goes home, on day 35 at the latest. Quitting, or the end
   of the input, closes the books without the birds that are still boarding.

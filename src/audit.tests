@@ -256,7 +256,9 @@ fn Audit.read_bill(edit self, line: Str) {
   expect line.starts_with("  {stars} star") and line.contains("pays £{fee}, tips £{tip} ")
   expect line.ends_with(if stars <= 2 { "won't be back." } else { "would book again." })
   if stars <= 2 { @put_off.add(@subject) }
-  @reputation += (F64(10 * stars - @reputation) / 3.0).round().to_int() else panic("it's small")
+  gap = 10 * stars - @reputation
+  third = (F64(gap) / 3.0).round().to_int() else panic("it's small")
+  @reputation += if third == 0 { gap.sign() } else { third }
   @takings += fee + tip
   @bills.push(" {"*".repeat(stars)} £{fee} £{tip}")
   @pickups += 1

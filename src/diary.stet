@@ -132,12 +132,14 @@ fn Diary.book(edit self, arrives: Int, edit rng: Rng) -> Booking? {
 
 pub fn would_return(stars: Stars) -> Bool { stars >= 3 }
 
-// A third of the way to the review, to the nearest tenth of a star.
+// A third of the way to the review, to the nearest tenth of a star, but at least a tenth.
 pub spec fn reviewed(reputation: Int, stars: Int) -> Int {
-  reputation + (10 * stars - reputation + 1).floor_div(3)
+  gap = 10 * stars - reputation
+  third = (gap + 1).floor_div(3)
+  reputation + if third == 0 { gap.sign() } else { third }
 }
 
-// Ends a stay. The owner's stars make up a third of the new reputation.
+// Ends a stay. The owner's stars move the reputation a third of the way, or at least a tenth.
 pub fn Diary.check_out(edit self, guest: Guest, stars: Stars) {
   proved require is_booked(guest, @bookings)
 
@@ -153,6 +155,7 @@ pub fn Diary.check_out(edit self, guest: Guest, stars: Stars) {
   }
 
   @bookings.retain(booking => booking.guest != guest)
-  @reputation = (2 * @reputation + 10 * stars + 1) / 3
+  gap = 10 * stars - @reputation
+  @reputation += gap.sign() * max((gap.abs() + 1) / 3, 1)
   if would_return(stars) { @waiting.push(guest) }
 }
