@@ -87,6 +87,24 @@ test "a lesson in one emoji isn't taken for a lesson in another" {
   expect known.contains(`"❤️"`) and known.contains(`"☠️"`)
 }
 
+test "marks that stand alone are shown as typed, and don't make a phrase from home a stray" {
+  var house = House(1)
+  lesson = each("I hate this house !", "- I hate - this house !")
+  expect house.type_line("teach doom {lesson}").has("  Today's lesson: \"{lesson}\"")
+  _ = house.type_line("next")
+  known = house.type_line("look doom")
+  expect known.has(`  ########## 100 firm  "I hate this house."`)
+  expect not known.any(line => line.contains(lesson))
+}
+
+test "a lesson of nothing but marks is refused as blank, and an emoji isn't" {
+  var house = House(1)
+  expect house.type_line("teach doom {each("?!", "- & -")}")
+    == ["A phrase needs at least one word."]
+  expect house.lessons_left() == 2
+  expect house.type_line("teach doom 🦜").has(`  Today's lesson: "🦜"`)
+}
+
 test "a bird with the bell says nothing back to its roommates" {
   var house = opening()
   for line in ["toy doom bell", "move doom 1"] { _ = house.type_line(line) }

@@ -186,6 +186,10 @@ test "a word with a hyphen or an apostrophe isn't spliced with its parts" {
   expect spliced(whole, "A sea view") is none and spliced("A sea view", whole) is none
 }
 
+test "a mark that stands alone isn't a shared word" {
+  expect spliced("Tea & cake", "Rum & ruin") is none
+}
+
 test "two different emoji aren't a shared word" {
   expect spliced("Hot ☀️ is the day", "We ❤️ you") is none
 }
