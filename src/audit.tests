@@ -1,7 +1,7 @@
 // Checks the game's rules against nothing but what it prints. It's written from the spec's words,
 // and calls none of the game's code.
 
-// A phrase's words, in lower case and without punctuation.
+// A phrase's words, in lower case and without punctuation. A mark that stands alone isn't one.
 type Words = List<Text>
 
 type Boarder {
@@ -57,10 +57,11 @@ fn number_between(text: Str, before: Str, after: Str) -> Int {
 }
 
 fn first_quote(line: Str) -> Words {
-  between(line, "\"", "\"").words().map(word => word.trim_chars(punctuation).lower_ascii())
+  words = between(line, "\"", "\"").words().map(word => word.trim_chars(punctuation).lower_ascii())
+  words.filter(word => not word.is_empty())
 }
 
-const punctuation = ascii_set(".,!?")
+const punctuation = ascii_set(".,!?&-")
 
 fn Audit.boarder(self, name: Str) -> edit Boarder {
   @boarders.get(name) else panic("{name} isn't in the house")

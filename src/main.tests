@@ -102,6 +102,17 @@ test "a transcript with owners' words inside longer ones keeps the rules" with s
   })
 }
 
+test "a transcript with marks that stand alone keeps the rules" with scenarios {
+  input = studious_season(guest => {
+    own = guest.vocabulary()[0].words
+    if Int(guest) % 2 == 0 { "- {own.join(" & ")} !" } else { "{guest.called} - the one & only !" }
+  })
+
+  with_game(() => {
+    expect audit(run_command("--seed 3", input: input).stdout).splices > 0
+  })
+}
+
 test "a transcript with splices at an accented word keeps the rules" with scenarios {
   lessons = [
     "Un café noir",

@@ -114,6 +114,82 @@ test "a splice reads as the words that it has" (start: [(Whole, Gap)], end: [(Wh
   expect known(made.quoted()).words == made.words
 }
 
+// What may stand between spaces, and the word that it is, if it's one.
+table Loose | typed: Str          | heard: Str? {
+  sea       | "Sea!"              | "sea"
+  parrot    | "🦜"                | "🦜"
+  heart     | "❤"                 | "❤"
+  shriek    | "‼\u{fe0f}"         | "‼"
+  keycap    | "#\u{fe0f}\u{20e3}" | "#\u{20e3}"
+  skin_tone | "🏽"                | "🏽"
+  shout     | "!"                 | none
+  hyphen    | "-"                 | none
+  ampersand | "&"                 | none
+  hash      | "#"                 | none
+  bracketed | "(…?!)"             | none
+  pounds    | "£\u{200b}"         | none
+  degrees   | "°"                 | none
+  copyright | "©"                 | none
+  arrow     | "↔"                 | none
+  star      | "★"                 | none
+}
+
+fn spaced(tokens: [Loose]) -> Text { tokens.map(token => copy token.typed).join(" ") }
+
+fn words_among(tokens: [Loose]) -> List<Word> {
+  tokens.filter_map(token => token.heard.map(word => copy word))
+}
+
+test "marks that stand alone print as typed, but are no part of the phrase" (tokens: [Loose]) {
+  if words_among(tokens).is_empty() {
+    expect parse(spaced(tokens)) fails :blank
+  } else {
+    said = parse(spaced(tokens))
+    expect said.words == words_among(tokens) and said.quoted() == "\"{spaced(tokens)}\""
+  }
+}
+
+test "a splice joins at a shared word, and never at a bare mark" (
+  start: [Loose],
+  end: [Loose],
+  seed: Int,
+) {
+  // It may be printed as any start of the first, a word of both, and the rest of the second.
+  var allowed = List<Text>()
+  for leave, token in start {
+    for enter, other in end {
+      if token != other or token.heard is none { continue }
+      allowed.push("\"- so {spaced(start[..leave] + end[enter..])} then !\"")
+    }
+  }
+
+  made = spliced("- so {spaced(start)}", "{spaced(end)} then !", seed)
+  expect if made is some(printed) { allowed.has(printed) } else { allowed.is_empty() }
+}
+
+fn chars_with(property: Str) -> List<Char> {
+  ranges = unicode.property_ranges(property) else panic("no property {property}")
+  var chars = List<Char>()
+  for range in ranges.chunks(2) {
+    for code in range[0]..=range[1] { chars.push(Char.of(u32(code)) else continue) }
+  }
+
+  chars
+}
+
+test "every emoji is a word by itself, and no other punctuation or symbol is" {
+  emoji = Set.of(chars_with("Emoji"))
+  for mark in chars_with("P") + chars_with("S") {
+    if emoji.has(mark) {
+      expect known("so {mark}\u{fe0f}").words == ["so", unicode.lower("{mark}")]
+    } else {
+      expect known("so {mark}").words == ["so"]
+    }
+  }
+
+  for mark in chars_with("Emoji_Presentation") { expect known("{mark}").words == ["{mark}"] }
+}
+
 test "a number keeps its commas and colons" {
   expect known("1,000 at 9:30,sharp,2").words == ["1,000", "at", "9:30", "sharp", "2"]
 }
