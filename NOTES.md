@@ -5,9 +5,8 @@
 - The spec doesn't ask for saved games, so there are none.
 - Owners "expect the same vocabulary back", yet the player may teach any phrase. So some owners ask
   for one new phrase with a given word in it. Every other new phrase counts against the tip.
-- The spec doesn't say what a word is. Should a lone "!" be ignored? It's a word, so "Hand over the
-  rum !" is a stray. And Chinese or Thai is parted only at spaces and punctuation, so it's rarely
-  spliced.
+- The spec doesn't say what a word is. Chinese or Thai is parted only at spaces and punctuation, so
+  it's rarely spliced.
 - Should the bell stop copying too? A bird with it "still listens", so it may copy a companion, and
   that counts as a reaction for both.
 - Should moving a covered bird upset it more? A day under a cover costs the same mood wherever it's
@@ -15,7 +14,7 @@
 
 ## Rules that must always hold
 1. Every word a bird says traces back to something it arrived knowing or could hear.
-2. A spliced phrase joins its two sources at a word they share.
+2. A spliced phrase joins its two sources at a word they share, and never at a bare mark.
 3. Owners react only to what the bird actually says during pickup. They're offended or delighted
    only by a word, or a whole part of one, that it says then.
 4. A bird hears nothing from under a cover or from another room, and copies only companions that it
@@ -29,7 +28,11 @@
 ## Other rules
 The game's `rules` and `help` commands give the rest.
 - Phrases are compared by their words, without capitals, invisible characters, or the punctuation
-  and symbols around each word. An emoji or other marks that stand alone are a word too.
+  and symbols around each word.
+- An emoji is a character that Unicode lists as one, so "❤" is a word, and "★" and "°" aren't.
+  Everyday type that's also on that list, such as "#", "©", "‼" or "↔", is a word only in its emoji
+  form, as in "‼️".
+- A splice prints its first source's bare marks up to the shared word, and its second's after it.
 - Even without a space, words are parted by a dash, an ellipsis, an emoji, a slash or any of
   `, ; : ! ?`. But "sea-dog", "sea's", "H.M.S.", "1,000" and "9:30" are one word each to a bird,
   which doesn't splice "sea-dog" or "sea's" with "sea".

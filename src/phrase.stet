@@ -5,11 +5,14 @@ import unicode
 // A word as a bird hears it, with no capitals and no punctuation around it.
 pub type Word = Text
 
-// `written` has each of the words as it's printed, with the space after it if there is one.
-pub type Phrase { pub readonly words: List<Word>, written: List<Text> }
-  where words.size == written.size
-  // What the player reads is what the birds hear, word for word.
-  claim every at, word in @words { word == as_heard(@written[at]) }
+// A bare mark is punctuation or a symbol that stands alone. It's printed, but isn't a word.
+pub type Phrase {
+  pub readonly words: List<Word>,
+  opening: Text,        // These are the bare marks before the first word.
+  written: List<Text>,  // Each word as it's printed, with any spaces and bare marks after it.
+} where words.size == written.size
+  // What the player reads is what the birds hear, word for word, so no word is a bare mark.
+  claim every at, word in @words { as_heard(@written[at]) == word }
 
 pub table Unsayable  | message: Str {
   blank              | "A phrase needs at least one word."
@@ -22,15 +25,23 @@ pub fn parse(text: Str) -> Phrase {
     fail Unsayable.control_characters
   }
 
-  var written = List<Text>()
+  var opening = "", written = List<Text>()
   for token in tokens {
-    if find_span(token, is_visible) is none { continue }
-    if not written.is_empty() { written[written.size - 1].add(" ") }
-    written += split_at_pauses(token)
+    if find_word(token) is not none {
+      if not written.is_empty() { written[written.size - 1].add(" ") }
+      written += split_at_pauses(token)
+    } else if find_span(token, (c, _) => is_visible(c)) is not none {
+      if written.is_empty() {
+        opening += "{token} "
+      } else {
+        written[written.size - 1] += " {token}"
+      }
+    }
   }
 
   if written.is_empty() { fail Unsayable.blank }
-  Phrase { words: written.map(token => as_heard(token)), written }
+  words = written.map(token => as_heard(token) else panic("each piece of a token has a word"))
+  Phrase { words, opening, written }
 }
 
 // For the phrases that come with the game.
@@ -50,6 +61,16 @@ fn without_quotes(text: Str) -> Str {
 fn is_visible(c: Char) -> Bool { not (c.is_space() or unicode.is_default_ignorable(c)) }
 fn is_spoken(c: Char) -> Bool { is_visible(c) and not unicode.is_punctuation_or_symbol(c) }
 fn is_picture(c: Char) -> Bool { unicode.category(c) == :other_symbol }
+
+// The first and last code point of each range.
+const emoji_ranges: List<Int> = unicode.property_ranges("Emoji") else panic("Unicode lists emoji")
+
+// `c` is the character's first code point. Those before U+2300, such as #, © and ‼, are everyday
+// type unless the rest of the character asks for an emoji or a keycap.
+fn is_emoji(c: Char, character: Str) -> Bool {
+  (c >= '\u{2300}' or character.contains("\u{fe0f}") or character.contains("\u{20e3}"))
+    and emoji_ranges.chunks(2).any(range => range[0] <= Int(c) <= range[1])
+}
 
 // These are invisible, but they tell the flags of England, Scotland and Wales apart.
 fn is_flag_tag(c: Char) -> Bool { c is '\u{e0020}'..='\u{e007f}' }
@@ -94,11 +115,11 @@ fn split_at_pauses(token: Str) -> List<Text> {
 data Span { start: Size, end: Size }
 
 // Goes from the first character that fits to the last. A character is what a reader sees as one,
-// such as a whole emoji, and is judged by its first code point.
-fn find_span(token: Str, fits: fn(Char) -> Bool) -> Span? {
+// such as a whole emoji, and `fits` is given its first code point too.
+fn find_span(token: Str, fits: fn(Char, Str) -> Bool) -> Span? {
   var span: Span? = none, at = 0
   for character in unicode.graphemes(token) {
-    if fits(character.char_list()[0]) {
+    if fits(character.char_list()[0], character) {
       span = Span { start: span?.start else at, end: at + character.size }
     }
 
@@ -108,17 +129,18 @@ fn find_span(token: Str, fits: fn(Char) -> Bool) -> Span? {
   span
 }
 
-// The token without the marks around it. One that's all marks is a noise, and counts as a word of
-// its own, which is its emoji if it has any.
-fn find_word(token: Str) -> Span {
-  find_span(token, is_spoken)
-    else find_span(token, is_picture)
-    else find_span(token, is_visible)
-    else panic("a phrase has no invisible token")
+// The first token without the marks around it. One that's all marks is a word only if it has an
+// emoji. Beside a picture such as 🦜, an emoji such as ‼️ is just punctuation.
+fn find_word(written: Str) -> Span? {
+  token = written.cut(' ').0
+  if find_span(token, (c, _) => is_spoken(c)) is some(word) { return word }
+
+  emoji = find_span(token, (c, character) => is_picture(c) and is_emoji(c, character))
+  if emoji is none { find_span(token, is_emoji) } else { find_span(token, (c, _) => is_picture(c)) }
 }
 
-fn as_heard(token: Str) -> Word {
-  word = find_word(token)
+fn as_heard(token: Str) -> Word? {
+  word = try find_word(token)
   var spelling = ""
   for c in token[word.start..word.end].chars {
     if is_visible(c) or is_flag_tag(c) { spelling.push_char(c) }
@@ -137,7 +159,7 @@ pub fn parts_of(word: Word) -> List<Word> {
 
 pub fn Phrase.sounds_like(self, other: Phrase) -> Bool { @words == other.words }
 
-pub fn Phrase.quoted(self) -> Text { "\"{@written.join("")}\"" }
+pub fn Phrase.quoted(self) -> Text { "\"{@opening}{@written.join("")}\"" }
 
 // Where a splice leaves its first source, and where it enters its second.
 pub data Joint { leave: Size, enter: Size }
@@ -179,13 +201,17 @@ pub fn splice(first: Phrase, second: Phrase, joint: Joint) -> Phrase {
   claim every word in result.words { first.words.has(word) or second.words.has(word) }
 
   var written = first.written[..joint.leave] + second.written[joint.enter..]
-  blended = blend(first.written[joint.leave], second.written[joint.enter])
-  if as_heard(blended) == first.words[joint.leave] { written[joint.leave] = blended }
-  Phrase { words: first.words[..joint.leave] + second.words[joint.enter..], written }
+  if blend(first.written[joint.leave], second.written[joint.enter]) is some(blended)
+      and as_heard(blended) == first.words[joint.leave] {
+    written[joint.leave] = blended
+  }
+
+  words = first.words[..joint.leave] + second.words[joint.enter..]
+  Phrase { words, opening: first.opening, written }
 }
 
 // Spells a shared word with the capitals that lead up to it, and the punctuation that follows it.
 // This is only a proposal, which `splice` takes if it still sounds like that word.
-fn blend(leaving: Str, entering: Str) -> Text {
-  leaving[..find_word(leaving).end] + entering[find_word(entering).end..]
+fn blend(leaving: Str, entering: Str) -> Text? {
+  leaving[..(try find_word(leaving)).end] + entering[(try find_word(entering)).end..]
 }

@@ -53,15 +53,21 @@ test "two words sound alike just if a reader sees the same word" (one: Dressed, 
   expect one.phrase().sounds_like(known(one.word.typed))
 }
 
-test "every picture is a word of its own, and hides no word that it touches" {
+test "every emoji is a word of its own, and no picture hides a word that it touches" {
+  emoji = Set.of(chars_with("Emoji"))
   var sounds = Set<Word>()
   for code in 0x2500..0x1fb00 {
     picture = Char.of(u32(code)) else continue
     if unicode.category(picture) != :other_symbol { continue }
 
+    expect known("{picture}\u{fe0f}sea{picture}\u{fe0f}").words == ["sea"]
+    if not emoji.has(picture) {
+      expect parse("{picture}\u{fe0f}") fails :blank
+      continue
+    }
+
     drawn = known("{picture}\u{fe0f}")
     expect drawn.sounds_like(known("{picture}")) and not sounds.has(drawn.words[0])
-    expect known("{picture}\u{fe0f}sea{picture}\u{fe0f}").words == ["sea"]
     sounds.add(drawn.words[0])
   }
 }
@@ -200,8 +206,8 @@ test "a phrase is printed as it was typed, in one pair of quotes" {
   expect known(`"Yes" or "no"`).quoted() == `""Yes" or "no""`
 }
 
-test "any script or noise can be said, but not a blank or a control character" {
-  expect known("こんにちは 🦜 !!!").words == ["こんにちは", "🦜", "!!!"]
+test "any script or emoji can be said, but not a blank or a control character" {
+  expect known("こんにちは 🦜 !!!").words == ["こんにちは", "🦜"]
   expect parse(each("", " \t", `""`, `" "`, "\u{200b} \u{feff}")) fails :blank
   expect parse("red \u{1b}[31m") fails :control_characters
 }
@@ -229,7 +235,7 @@ table Token  | typed: Str     | heard: Str {
   combining  | "Cafe\u{301}," | "café"
   unaccented | "cafe"         | "cafe"
   bracketed  | "(Cafe)"       | "cafe"
-  noise      | "?!"           | "?!"
+  noise      | "⁉\u{fe0f}"    | "⁉"
 }
 
 fn typed(tokens: [Token]) -> Text { tokens.map(token => copy token.typed).join(" ") }
