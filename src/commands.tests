@@ -127,6 +127,28 @@ test "three stars lower a reputation of 3.1" {
   expect house.diary.reputation == 30
 }
 
+// What `look lucky` says of his roommates after these lines. With seed 1, he starts in the parlor
+// with Button and Polly.
+fn luckys_feelings(lines: [Str]) -> Text {
+  var house = House(1)
+  for line in lines { _ = house.type_line(line) }
+  look = house.type_line("look lucky").map(line => copy line.trim()).join(" ")
+  (_, some(after)) = look.cut_text("falls for rowdy ones. ") else panic("he has feelings")
+  after.cut_text(" From home").0
+}
+
+test "a bird is cooling on those that it's been moved away from" {
+  expect luckys_feelings(["next", "next", "move lucky attic", "next"])
+    == "Cooling on Button and Polly."
+}
+
+test "a bird is cooling on a roommate for as long as it's covered" {
+  expect luckys_feelings(["next", "cover polly"])
+    == "Warming to Button (2 days to go). Cooling on Polly."
+  expect luckys_feelings(["next", "cover polly", "uncover polly"])
+    == "Warming to Button (2 days to go) and Polly (2 days to go)."
+}
+
 test "drills bring back a forgotten vocabulary, one phrase at a time" {
   var house = opening()
   _ = house.type_line("cover doom")
