@@ -33,6 +33,48 @@ test "a look shows the owner's wishes, the bird's idols and each phrase's streng
     and gauge(0, "x") == "  ..........   0 gone  x"
 }
 
+type BirdAt = Int where 0 <= it < 4
+type Change = move(BirdAt, fittings.Cage) | cover(BirdAt) | uncover(BirdAt) | next
+
+fn after_changes(seed: Int, changes: [Change]) -> House {
+  var house = House(seed)
+  for change in changes {
+    match change {
+      :move(at, cage) => house.arrange(house.birds[at].guest, :move_to_cage(cage))
+      :cover(at) => house.arrange(house.birds[at].guest, :cover)
+      :uncover(at) => house.arrange(house.birds[at].guest, :uncover)
+      // Nobody goes home before day 7, so every bird is still here the morning after.
+      :next => if house.day < 6 { _ = house.play_day() }
+    }
+  }
+
+  house
+}
+
+test "a bird is warming or cooling just as the day will turn out" (seed: Int, changes: [Change]) {
+  house = after_changes(seed, changes)
+  var tomorrow = copy house
+  _ = tomorrow.play_day()
+  for bird in house.birds {
+    var closer = List<Text>(), further = List<Text>()
+    for other in house.birds {
+      days = bird.days_until_admiring(other.guest)
+      if days is not 1 | 2 { continue }
+
+      days_tomorrow = tomorrow.guest(bird.guest).days_until_admiring(other.guest)
+      to_go = if days == 1 { "1 day to go" } else { "2 days to go" }
+      if days_tomorrow < days { closer.push("{other.guest.called} ({to_go})") }
+      if days_tomorrow > days { further.push(other.guest.called) }
+    }
+
+    var ending = ""
+    if not closer.is_empty() { ending += " Warming to {series(closer)}." }
+    if not further.is_empty() { ending += " Cooling on {series(further)}." }
+    before = admiration(house, bird).strip_suffix(ending)
+    expect before is some(rest) and not (rest.contains("Warming") or rest.contains("Cooling"))
+  }
+}
+
 test "a trace follows a stray back through a copy and a splice to where its words began" {
   house = after_days(6)
   story = """
