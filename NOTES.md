@@ -47,6 +47,8 @@ The game's `rules` and `help` commands give the rest.
 - Roommates may copy a lesson, and birds in the kitchen the radio, whomever they admire.
 - A pupil takes its lesson whatever toy it has. Otherwise a bird with the bell says nothing back,
   though it may still copy a new phrase, or cackle, bow, coo or sigh.
+- Of the birds that one is partway to admiring, `look` says that it's "Warming to" those that are
+  now in its room, with neither covered. It's "Cooling on" the rest, which are given without counts.
 - A bird's name may be shortened to any start that fits only one bird in the house.
 - An arrival gets the first free cage. Pickup is in the evening, after the day's chatter, and a
   covered bird recites like any other.

@@ -115,19 +115,25 @@ fn gauge(strength: Size, label: Str) -> Text {
 }
 
 fn admiration(house: House, bird: Bird) -> Text {
-  var idols = List<Text>(), warming = List<Text>()
+  company = chatter.company_of(bird, house.birds)
+  var idols = List<Text>(), warming = List<Text>(), cooling = List<Text>()
   for other in house.birds {
     days = bird.days_until_admiring(other.guest)
     if bird.admires(other.guest) {
       idols.push(other.guest.called)
     } else if 0 < days < days_to_admire {
-      warming.push("{other.guest.called} ({days.with_noun("day", "days")} to go)")
+      if company.has(other.guest) {
+        warming.push("{other.guest.called} ({days.with_noun("day", "days")} to go)")
+      } else {
+        cooling.push(other.guest.called)
+      }
     }
   }
 
   var text = "A {bird.guest.manner.name} bird, who falls for {bird.guest.taste.name} ones."
   if not idols.is_empty() { text += " Admires {series(idols)}." }
   if not warming.is_empty() { text += " Warming to {series(warming)}." }
+  if not cooling.is_empty() { text += " Cooling on {series(cooling)}." }
   text
 }
 
