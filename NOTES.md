@@ -1,16 +1,7 @@
 # Notes
 
 ## Open questions
-- The spec has no ending. A game is one season of five weeks, scored by its takings.
-- The spec doesn't ask for saved games, so there are none.
-- Owners "expect the same vocabulary back", yet the player may teach any phrase. So some owners ask
-  for one new phrase with a given word in it. Every other new phrase counts against the tip.
-- The spec doesn't say what a word is. Chinese or Thai is parted only at spaces and punctuation, so
-  it's rarely spliced.
-- Should the bell stop copying too? A bird with it "still listens", so it may copy a companion, and
-  that counts as a reaction for both.
-- Should moving a covered bird upset it more? A day under a cover costs the same mood wherever it's
-  spent, so it hides a change of rooms or the attic's draft.
+None.
 
 ## Rules that must always hold
 1. Every word a bird says traces back to something it arrived knowing or could hear.
@@ -27,6 +18,9 @@
 
 ## Other rules
 The game's `rules` and `help` commands give the rest.
+- A game is one season of five weeks, scored by its takings. It can't be saved.
+- Some owners ask for one new phrase with a given word in it. Every other new phrase counts against
+  the tip.
 - Phrases are compared by their words, without capitals, invisible characters, or the punctuation
   and symbols around each word.
 - An emoji is a character that Unicode lists as one, so "❤" is a word, and "★" and "°" aren't.
@@ -46,7 +40,9 @@ The game's `rules` and `help` commands give the rest.
   off its lesson.
 - Roommates may copy a lesson, and birds in the kitchen the radio, whomever they admire.
 - A pupil takes its lesson whatever toy it has. Otherwise a bird with the bell says nothing back,
-  though it may still copy a new phrase, or cackle, bow, coo or sigh.
+  though it may still copy a new phrase, or cackle, bow, coo or sigh. A copy counts as a reaction
+  for both birds.
+- A day under a cover costs the same mood wherever it's spent, even after a move or in the attic.
 - Of the birds that one is partway to admiring, `look` says that it's "Warming to" those that are
   now in its room, with neither covered. It's "Cooling on" the rest, which are given without counts.
 - A bird's name may be shortened to any start that fits only one bird in the house.

@@ -64,3 +64,12 @@ test "company and toys cheer a bird, and solitude, covers, drafts and moves upse
   expect mood_after_a_day(Bird { ..polly, cage: 7 }, [:deacon]) == 7
   expect mood_after_a_day(Bird { ..polly, slept_in: :kitchen }, [:deacon]) == 6
 }
+
+test "a covered day costs the same mood wherever it's spent" {
+  polly = Bird { ..Bird(:polly, 1, 1), is_covered: true, slept_in: :parlor }
+  expect mood_after_a_day(Bird { ..polly, cage: each(1, 4, 7) }, []) == 5
+}
+
+test "a bird with the bell may copy" {
+  expect picks_up(Bird { ..Bird(:polly, 4, 1), toy: :bell }, sound(:kitchen, :bird(:captain)))
+}

@@ -196,6 +196,11 @@ test "every emoji is a word by itself, and no other punctuation or symbol is" {
   for mark in chars_with("Emoji_Presentation") { expect known("{mark}").words == ["{mark}"] }
 }
 
+test "Chinese and Thai are parted only at spaces and punctuation" {
+  expect known("我爱大海，大海爱我").words == ["我爱大海", "大海爱我"]
+  expect known("ฉันรักทะเล มาก").words == ["ฉันรักทะเล", "มาก"]
+}
+
 test "a number keeps its commas and colons" {
   expect known("1,000 at 9:30,sharp,2").words == ["1,000", "at", "9:30", "sharp", "2"]
 }
