@@ -15,6 +15,11 @@ None.
 6. Every bird has a cage to itself, and goes home once, on the promised day, after a week or two.
 7. An order that's refused changes nothing.
 8. A review moves the reputation toward itself unless they're equal, and never past itself.
+9. A coax takes away just the stray that was named, and gives just the result that was shown, joined
+   at a word that both sources have.
+10. A coax never adds to its pupil's count of strays, or weakens another phrase.
+11. What the keeper is told of an owner is how they'd react at pickup to that phrase with no other
+    stray.
 
 ## Other rules
 The game's `rules` and `help` commands give the rest.
@@ -42,6 +47,23 @@ The game's `rules` and `help` commands give the rest.
 - A pupil takes its lesson whatever toy it has. Otherwise a bird with the bell says nothing back,
   though it may still copy a new phrase, or cackle, bow, coo or sigh. A copy counts as a reaction
   for both birds.
+- A coax is a lesson, and all the rules of lessons hold for it. It joins at the stray's earliest
+  word, other than its first, that the new phrase has before its own last word, and at the first
+  place where the new phrase has it. It's refused if there's no such word, or if the result is the
+  same phrase as the stray.
+- A coax's result that the owner would love or know from home earns a peanut, and gains strength as
+  if it were taught. Any other gets no reaction. It keeps its strength if the bird knows it, and
+  otherwise starts at 20, or at the stray's strength if that's less.
+- Lessons are given one after another, so a result that the pupil has just copied from a roommate's
+  lesson is one that it knows. A result that it knows keeps its spelling and its history.
+- A coaxed stray is lost on the spot, and isn't listed under "Overnight". If the bird picks it up
+  again, even that day, it's a new phrase with a new strength.
+- A coax with several faults is refused for the first of these: its form, the bird, the number, the
+  phrase, the join, a cover and the day's lessons. NUMBER is in the digits 0 to 9, of any length,
+  and a refusal repeats it as typed.
+- `look` numbers the strays from 1, strongest first, and then in the order learned. A coax's new
+  result is learned on the day of the coax. Each stray is judged alone, so several may be marked
+  "(wished for)", though a wish is granted only once.
 - A day under a cover costs the same mood wherever it's spent, even after a move or in the attic.
 - Of the birds that one is partway to admiring, `look` says that it's "Warming to" those that are
   now in its room, with neither covered. It's "Cooling on" the rest, which are given without counts.
