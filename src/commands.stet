@@ -125,14 +125,15 @@ fn give_order<E>(
   read_order: fn(Bird, Str) -> Order fails E,
 ) -> Reply {
   (bird, rest) = read_bird(house, verb, operands)
-  before = copy house.birds
+  before = house.birds.map(other => screens.placement(other))
   house.arrange(bird.guest, read_order(bird, rest))
 
   // An order can affect a second bird, as when two trade cages.
   var lines = List<Text>()
   for at, now in house.birds {
-    setup = screens.setup(now)
-    if now.guest == bird.guest or setup != screens.setup(before[at]) { lines += setup }
+    if now.guest == bird.guest or screens.placement(now) != before[at] {
+      lines += screens.setup(house, now)
+    }
   }
 
   Reply { lines }

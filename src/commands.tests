@@ -18,8 +18,12 @@ test "an order is confirmed for each bird that it changes" {
 
 test "any phrase can be taught, and a lesson can be called off" {
   var house = opening()
-  expect house.type_line("teach captain Où est la Mer? 🌊")
-    == ["Captain is in cage 1 in the parlor.", `  Today's lesson: "Où est la Mer? 🌊"`]
+  expect house.type_line("teach captain Où est la Mer? 🌊") == [
+    "Captain is in cage 1 in the parlor.",
+    `  Today's lesson: "Où est la Mer? 🌊"`,
+    "  Mr Flint would count it as a stray.",
+  ]
+
   _ = house.type_line("teach doom Cheer up")
   expect house.type_line("cancel doom") == ["Doom is in cage 4 in the kitchen."]
 
@@ -78,6 +82,33 @@ test "a longer word that only begins with the owner's is an ordinary stray" {
   (reaction, bill) = honeywell_on(each("Two rainbows", "Ginger"))
   expect reaction == "Miss Honeywell gives you a long look."
   expect bill == "2 stars. Miss Honeywell pays £30, tips £20 and won't be back."
+}
+
+// The house with seed 1, after some days with no orders and then these lines.
+fn season_after(days: Int, lines: [Str] = []) -> House {
+  var house = House(1)
+  for _ in 0..days { _ = house.type_line("next") }
+  for line in lines { _ = house.type_line(line) }
+  house
+}
+
+test "a lesson is shown with how the owner would take it" {
+  var house = season_after(9)
+  (order, view) = each(
+    ("teach button Two rainbows", "  Miss Honeywell would count it as a stray."),
+    ("teach button Rainbow-gin", `  Miss Honeywell would turn purple at "gin".`),
+    ("teach button The rainbow's end", "  Miss Honeywell would love it."),
+    ("drill button", "  Miss Honeywell would know it from home."),
+  )
+
+  expect house.type_line(order)[2..] == [view]
+  expect house.type_line("look button")[2] == view
+  expect house.type_line("move lucky 2").last() == view
+}
+
+test "an owner who made no wish would count their fond word as a stray" {
+  var house = season_after(0)
+  expect house.type_line("teach doom Whatever").last() == "  Kevin would count it as a stray."
 }
 
 test "a lesson in one emoji isn't taken for a lesson in another" {

@@ -116,6 +116,11 @@ spec fn score_of(reactions: [(Phrase, Reaction)]) -> Int {
     - 35 * reactions.count(((_, reaction)) => reaction is :scandalized(_))
 }
 
+// How the owner would take the phrase at pickup, if the bird recited no other stray.
+pub fn foresee(expected: Expectations, said: Phrase) -> Reaction {
+  react(expected, expected.wish, said)
+}
+
 fn react(expected: Expectations, wish: Word?, said: Phrase) -> Reaction {
   if expected.vocabulary.any(own => own.sounds_like(said)) { return :familiar }
   if listen_for(expected.sore_words, said) is some(word) { return :scandalized(word) }

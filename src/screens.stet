@@ -7,6 +7,7 @@ import ./fittings { Room, Toy, cage_count, room_of }
 import ./house { House }
 import ./mind { Step }
 import ./narration
+import ./pickup { Reaction }
 import ./prose { series, tenths, wrap }
 
 // At this mood, one bad day can start a sulk.
@@ -74,13 +75,31 @@ fn bird_cells(house: House, bird: Bird) -> List<Text> {
   ]
 }
 
-// All that the keeper has arranged for a bird.
-pub fn setup(bird: Bird) -> List<Text> {
+pub fn placement(bird: Bird) -> Text {
   var line = "{bird.guest.called} is in cage {bird.cage} in the {bird.room().name}"
   if bird.is_covered { line += ", covered" }
   if bird.toy is some(toy) { line += ", with the {toy.name}" }
-  lesson = bird.lesson else return ["{line}."]
-  ["{line}.", "  Today's lesson: {lesson.quoted()}"]
+  "{line}."
+}
+
+// All that the keeper has arranged for a bird.
+pub fn setup(house: House, bird: Bird) -> List<Text> {
+  lesson = bird.lesson else return [placement(bird)]
+  reaction = pickup.foresee(house.booking(bird).expectations(), lesson)
+  [
+    placement(bird),
+    "  Today's lesson: {lesson.quoted()}",
+    "  {bird.guest.owner().name} would {forecast(reaction)}.",
+  ]
+}
+
+fn forecast(reaction: Reaction) -> Text {
+  match reaction {
+    :familiar => "know it from home"
+    :delighted => "love it"
+    :puzzled => "count it as a stray"
+    :scandalized(word) => "turn purple at \"{word}\""
+  }
 }
 
 fn mood_word(bird: Bird) -> Text {
@@ -90,7 +109,7 @@ fn mood_word(bird: Bird) -> Text {
 pub fn look(house: House, bird: Bird) -> List<Text> {
   booking = house.booking(bird)
   owner = bird.guest.owner()
-  var lines = setup(bird)
+  var lines = setup(house, bird)
   lines.push(
     "  Mood: {bird.mood}/10, {mood_word(bird)}. {owner.name} comes on day {booking.leaves}."
   )
