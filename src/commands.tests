@@ -111,6 +111,38 @@ test "an owner who made no wish would count their fond word as a stray" {
   expect house.type_line("teach doom Whatever").last() == "  Kevin would count it as a stray."
 }
 
+// The lines under "Strays" in a look at the bird.
+fn House.strays_of(edit self, name: Str) -> List<Text> {
+  lines = @type_line("look {name}")
+  copy lines[(lines.find("Strays") else return []) + 1..]
+}
+
+fn buttons_last_day() -> House { season_after(9, ["move button attic", "toy button bell"]) }
+
+test "strays are numbered from the strongest, and one that would offend is marked" {
+  var house = buttons_last_day()
+  expect house.strays_of("button").first_items(2) == [
+    `  #####.....  47 shaky 1. "Run, you damn donkey!" (offends)`,
+    `  ###.......  23 shaky 2. "You owe me money, sunshine."`,
+  ]
+}
+
+test "each stray that would grant the wish is marked, unless it offends" {
+  var house = season_after(0, ["teach button Rainbow", "next"])
+  expect house.strays_of("button")[0].ends_with(` 1. "Rainbow" (wished for)`)
+
+  house = season_after(0, ["move button attic", "toy button bell"])
+  for lesson in ["Rainbow", "Rainbow-gin", "The rainbow's end"] {
+    for line in ["teach button {lesson}", "next"] { _ = house.type_line(line) }
+  }
+
+  expect house.strays_of("button") == [
+    `  ########..  75 firm  1. "The rainbow's end" (wished for)`,
+    `  #######...  65 firm  2. "Rainbow-gin" (offends)`,
+    `  ######....  55 firm  3. "Rainbow" (wished for)`,
+  ]
+}
+
 test "a lesson in one emoji isn't taken for a lesson in another" {
   var house = opening()
   for line in ["teach doom ❤️", "next", "teach doom ☠️", "next"] { _ = house.type_line(line) }

@@ -105,6 +105,11 @@ pub fn Mind.strength_of(self, wanted: Phrase) -> Int {
   if @position_of(wanted) is some(at) { @memories[at].strength } else { 0 }
 }
 
+// The keeper numbers these from 1. They're strongest first, and then in the order learned.
+pub fn Mind.strays(self) -> List<Memory> {
+  @memories.filter(memory => not memory.is_own).sorted_by(memory => -memory.strength)
+}
+
 // Claims name a phrase by its words, since that's all that a bird hears of it.
 spec fn Mind.place(self, words: [Word]) -> Int? {
   @memories.find_where(memory => memory.saying.phrase.words == words)

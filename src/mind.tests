@@ -41,6 +41,14 @@ test "a reaction strengthens a phrase, and holds it for one night" {
   expect mind.strengths() == [68, 29]
 }
 
+test "strays are listed strongest first, and then in the order learned" {
+  var mind = polly()
+  for text in ["Pears", "Apples", "Figs", "Quinces"] { mind.overhear(text) }
+  mind.reward(known("Figs"), :reaction)
+  expect mind.strays().map(stray => stray.saying.phrase.words[0])
+    == ["figs", "pears", "apples", "quinces"]
+}
+
 test "a forgotten phrase from home is the bird's own again when it's relearned" {
   var mind = polly()
   for _ in 0..14 { _ = mind.sleep() }

@@ -118,13 +118,22 @@ pub fn look(house: House, bird: Bird) -> List<Text> {
   lines.push("From home")
   for own in bird.mind.arrived_with { lines.push(gauge(bird.mind.strength_of(own), own.quoted())) }
 
-  strays = bird.mind.memories.filter(memory => not memory.is_own)
+  strays = bird.mind.strays()
+  expected = booking.expectations()
   if not strays.is_empty() { lines.push("Strays") }
-  for stray in strays.sorted_by(memory => -memory.strength) {
-    lines.push(gauge(stray.strength, stray.saying.phrase.quoted()))
+  for at, stray in strays {
+    said = stray.saying.phrase
+    mark = stray_mark(pickup.foresee(expected, said))
+    lines.push(gauge(stray.strength, "{at + 1}. {said.quoted()}{mark}"))
   }
 
   lines
+}
+
+table stray_mark(reaction: Reaction) -> Str {
+  :scandalized(_)       => " (offends)"
+  :delighted            => " (wished for)"
+  :familiar or :puzzled => ""
 }
 
 fn gauge(strength: Size, label: Str) -> Text {
