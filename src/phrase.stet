@@ -183,6 +183,20 @@ pub fn find_joint(first: Phrase, second: Phrase, edit rng: Rng) -> Joint? {
   Joint { leave, enter }
 }
 
+// The first of those places in `first`, and then in `second`.
+pub fn earliest_joint(first: Phrase, second: Phrase) -> Joint? {
+  claim if result is some(joint) { is_joint(first, second, joint) }
+
+  if second.words.is_empty() { return none }
+  entries = second.words[..second.words.size - 1]
+  enterable = Set.of(entries)
+  for leave, word in first.words {
+    if leave > 0 and enterable.has(word) { return Joint { leave, enter: try entries.find(word) } }
+  }
+
+  none
+}
+
 inline fn pick_position(words: [Word], edit rng: Rng, fits: fn(Size, Word) -> Bool) -> Size? {
   var positions = List<Size>()
   for at, word in words {

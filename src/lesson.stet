@@ -1,0 +1,31 @@
+// What the keeper teaches a bird: a phrase, or a new ending for one of its strays.
+import ./mind { Splice }
+import ./phrase { Phrase }
+import ./pickup { Expectations }
+
+// It's worked out when the order is given, so the day does just what the keeper was shown.
+pub type Coax {
+  pub readonly splice: Splice,  // Its first source is the stray, and its second is the keeper's.
+  pub readonly turned: Phrase,
+  pub readonly earns_peanut: Bool,
+}
+
+pub table Uncoaxable | message: Str {
+  no_joint           | "Those two have no word to join at."
+  no_change          | "That would leave the stray as it is."
+}
+
+pub fn Coax.new(stray: Phrase, said: Phrase, expected: Expectations) -> Coax {
+  joint = phrase.earliest_joint(stray, said) else fail Uncoaxable.no_joint
+  turned = phrase.splice(stray, said, joint)
+  if turned.sounds_like(stray) { fail Uncoaxable.no_change }
+
+  Coax {
+    splice: Splice { first: stray, second: said, joint },
+    turned,
+    earns_peanut: pickup.foresee(expected, turned) is :familiar | :delighted,
+  }
+}
+
+pub fn Coax.stray(self) -> read Phrase { @splice.first }
+pub fn Coax.said(self) -> read Phrase { @splice.second }
