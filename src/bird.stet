@@ -2,6 +2,7 @@
 import random { Rng }
 import ./cast { Guest }
 import ./fittings { Cage, Room, Toy, room_of }
+import ./lesson { Coax, Lesson }
 import ./mind { Mind, Saying, Source, Utterance }
 import ./phrase { Phrase, Word }
 
@@ -27,7 +28,7 @@ pub type Bird {
   pub cage: Cage,
   pub is_covered: Bool = false,
   pub toy: Toy? = none,
-  pub lesson: Phrase? = none,  // This is given when the day is played.
+  pub lesson: Lesson? = none,  // This is given when the day is played.
   pub readonly mood: Mood = arrival_mood,
   // It grows by a day together, and shrinks by one apart.
   familiarity: Map<Guest, Familiarity> = Map(),
@@ -105,8 +106,9 @@ pub fn Bird.admires(self, other: Guest) -> Bool {
 pub type Voice = bird(Guest) | lesson(pupil: Guest) | radio
 pub data Sound { room: Room, voice: Voice, saying: Saying }
 
-// What a listener does. To echo is to say back a phrase that it already knew.
-pub type Response = copies | echoes | applauds
+// What a listener does. To echo is to say back a phrase that it already knew. Only the pupil of a
+// coax turns a stray.
+pub type Response = copies | echoes | applauds | turns(Coax)
 
 // Whether a listener gets a reaction by repeating this voice. A companion is delighted, and the
 // keeper rewards the pupil, but the radio and other birds' lessons take no notice.
@@ -152,6 +154,11 @@ pub fn Bird.hear(edit self, sound: Sound, day: Int, edit rng: Rng) -> Response? 
   }
 
   if not @is_awake_in(sound.room) { return none }
+  if sound.voice == :lesson(@guest) and @lesson is some(:coax(coax)) {
+    @mind.turn(coax, day)
+    return :turns(coax)
+  }
+
   response = @respond(sound, edit rng)
   @mind.hear(sound.saying, if response == :copies { source_of(sound.voice) } else { none }, day)
   if sound.voice == :lesson(@guest) {

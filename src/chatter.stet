@@ -86,7 +86,7 @@ fn take_turn(edit birds: [Bird], turn: Turn, day: Int, edit rng: Rng) -> Remark?
 
   match turn {
     :lesson(at) => {
-      saying = Saying { phrase: try birds[at].lesson }
+      saying = Saying { phrase: (try birds[at].lesson).said() }
       sound = Sound { room: birds[at].room(), voice: :lesson(birds[at].guest), saying }
       air(edit birds, sound, day, edit rng)
     }

@@ -1,5 +1,7 @@
 import random
+import ./lesson { Coax }
 import ./phrase { known }
+import ./pickup
 
 // Plays some days and nights, and returns all that was said.
 fn live(edit birds: [Bird], days: Int, seed: Int) -> List<Remark> {
@@ -38,10 +40,53 @@ test "a bird under a cover or with the bell says nothing" (seed: Int) {
 
 test "a lesson is overheard in its own room only" {
   var birds = [Bird(:polly, 1, 1), Bird(:captain, 2, 1), Bird(:deacon, 7, 1)]
-  birds[0].lesson = known("Abracadabra")
+  birds[0].lesson = :teach(known("Abracadabra"))
   expect live(edit birds, 1, 0)[0].sound.voice == :lesson(:polly)
   expect birds[0].mind.knows(known("abracadabra"))
   expect birds.map(bird => bird.mind.heard.has("abracadabra")) == [true, true, false]
+}
+
+// Polly knows "Hand over the rum!" at 75, and is to be coaxed into "Hand over the tea".
+fn coaxed_polly() -> Bird {
+  var birds = [Bird(:polly, 1, 1)]
+  birds[0].toy = :bell
+  birds[0].lesson = :teach(known("Hand over the rum!"))
+  _ = live(edit birds, 1, 0)
+
+  expected = pickup.Expectations { vocabulary: Guest.polly.vocabulary(), sore_words: [] }
+  birds[0].lesson = :coax(Coax(known("Hand over the rum!"), known("Spill the tea"), expected))
+  birds[0]
+}
+
+test "a roommate takes a coax just as it would a lesson in the keeper's words" (seed: Int) {
+  var coaxed = [coaxed_polly(), Bird(:captain, 2, 1)]
+  var taught = copy coaxed
+  taught[0].lesson = :teach(known("Spill the tea"))
+  var rng = random.new(seed), same_rng = random.new(seed)
+  _ = take_turn(edit coaxed, :lesson(0), 2, edit rng)
+  _ = take_turn(edit taught, :lesson(0), 2, edit same_rng)
+  expect coaxed[1] == taught[1] and coaxed[1].mind.heard.has("spill")
+}
+
+test "the pupil hears a coax, but learns only the result, whatever toy it has" {
+  var birds = [coaxed_polly()], rng = random.new(0)
+  birds[0].toy = each(fittings.Toy.all)
+  _ = take_turn(edit birds, :lesson(0), 2, edit rng)
+  expect birds[0].mind.heard.has("spill")
+  expect birds[0].mind.strays().map(stray => stray.saying.phrase) == [known("Hand over the tea")]
+}
+
+test "a lost stray may be copied again from a later lesson, as a new phrase" {
+  var strengths = Set<Int>()
+  for seed in 0..20 {
+    var birds = [coaxed_polly(), Bird(:captain, 2, 1)]
+    birds[1].lesson = :teach(known("Hand over the rum!"))
+    var rng = random.new(seed)
+    for at in 0..2 { _ = take_turn(edit birds, :lesson(at), 2, edit rng) }
+    strengths.add(birds[0].mind.strength_of(known("Hand over the rum!")))
+  }
+
+  expect strengths == Set.of([0, 25])
 }
 
 test "the radio plays once a day, in the kitchen" {
@@ -73,7 +118,7 @@ fn got_reaction(guest: Guest, said: phrase.Phrase, remarks: [Remark]) -> Bool {
 test "a phrase fades overnight exactly when it got no reaction" (seed: Int, toy: fittings.Toy?) {
   var birds = [Bird(:polly, 4, 1), Bird(:captain, 5, 1), Bird(:deacon, 6, 1)]
   birds[0].toy = toy
-  birds[1].lesson = known("Time for the rum!")
+  birds[1].lesson = :teach(known("Time for the rum!"))
   _ = live(edit birds, 4, seed)
 
   before = copy birds

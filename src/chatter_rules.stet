@@ -111,7 +111,8 @@ pub spec fn is_possible(remark: Remark, birds: [Bird], earlier: [Remark]) -> Boo
     :lesson(pupil) => any bird in birds {
       bird.guest == pupil
         and room_of(bird.cage) == remark.sound.room
-        and bird.lesson == remark.sound.saying.phrase
+        and bird.lesson is some(lesson)
+        and lesson.said() == remark.sound.saying.phrase
     }
     :radio => remark.sound.room == :kitchen
   }

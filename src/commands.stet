@@ -3,6 +3,7 @@ import unicode
 import ./bird { Bird }
 import ./fittings { Cage, Room, Toy, cage_count }
 import ./house { House, Order, Refusal }
+import ./lesson { Uncoaxable }
 import ./narration
 import ./phrase { Phrase, Unsayable }
 import ./prose { series }
@@ -40,6 +41,7 @@ pub fn respond(edit house: House, line: [u8]) -> Reply {
       Mistake(mistake) => mistake.message
       Refusal(refusal) => explain(refusal)
       Unsayable(problem) => problem.message
+      Uncoaxable(problem) => problem.message
     }
 
     Reply { lines: [message] }

@@ -6,6 +6,7 @@ import ./chatter { Remark }
 import ./chatter_rules { has_listened, has_spent_day, is_possible }
 import ./diary { Booking, Diary }
 import ./fittings { Cage, Room, Toy, cage_count, room_of }
+import ./lesson { Coax, Lesson }
 import ./mind { Memory }
 import ./phrase { Phrase }
 import ./pickup { Verdict }
@@ -133,6 +134,7 @@ pub type Order =
   | uncover
   | set_toy(Toy?)  // A toy is taken from any other bird that has it.
   | set_lesson(Phrase?)
+  | coax(stray: Phrase, said: Phrase)  // The stray has to be one of the bird's.
 
 pub type Refusal = not_here | room_is_full | cannot_teach_under_cover | no_lessons_left
 
@@ -166,15 +168,18 @@ pub fn House.arrange(edit self, guest: Guest, order: Order) {
       if @birds.find_where(bird => bird.toy == toy) is some(other) { @birds[other].toy = none }
       @birds[at].toy = toy
     }
-    :set_lesson(lesson) => {
-      if lesson is not none {
-        if @birds[at].is_covered { fail Refusal.cannot_teach_under_cover }
-        if @birds[at].lesson is none and @lessons_left() <= 0 { fail Refusal.no_lessons_left }
-      }
-
-      @birds[at].lesson = lesson
+    :set_lesson(none) => @birds[at].lesson = none
+    :set_lesson(some(said)) => @plan_lesson(at, :teach(said))
+    :coax(stray, said) => {
+      @plan_lesson(at, :coax(Coax(stray, said, @booking(@birds[at]).expectations())))
     }
   }
+}
+
+fn House.plan_lesson(edit self, at: Size, take lesson: Lesson) {
+  if @birds[at].is_covered { fail Refusal.cannot_teach_under_cover }
+  if @birds[at].lesson is none and @lessons_left() <= 0 { fail Refusal.no_lessons_left }
+  @birds[at].lesson = lesson
 }
 
 // Each phrase of the recital is one that the bird knew by the evening, in words that trace back.

@@ -3,6 +3,24 @@ import ./mind { Splice }
 import ./phrase { Phrase }
 import ./pickup { Expectations }
 
+pub type Lesson = teach(Phrase) | coax(Coax)
+
+// This is what the keeper says aloud, and all that the pupil's roommates hear.
+pub fn Lesson.said(self) -> read Phrase {
+  match self {
+    :teach(said) => said
+    :coax(coax) => coax.said()
+  }
+}
+
+// This is what the pupil is left knowing.
+pub fn Lesson.learned(self) -> read Phrase {
+  match self {
+    :teach(said) => said
+    :coax(coax) => coax.turned
+  }
+}
+
 // It's worked out when the order is given, so the day does just what the keeper was shown.
 pub type Coax {
   pub readonly splice: Splice,  // Its first source is the stray, and its second is the keeper's.

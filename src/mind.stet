@@ -1,7 +1,8 @@
-// What one bird remembers. Words get in only by `Mind.new` and `Mind.hear`, and out only by
-// `Mind.speak` and `Mind.recite`.
+// What one bird remembers. Words get in only by `Mind.new`, `Mind.hear` and `Mind.turn`, and out
+// only by `Mind.speak` and `Mind.recite`.
 import random { Rng }
 import ./cast { Guest }
+import ./lesson { Coax }
 import ./phrase { Joint, Phrase, Word }
 
 pub type Strength = Int where 1 <= it <= 100
@@ -181,6 +182,24 @@ pub fn Mind.reward(edit self, said: Phrase, reward: Reward) {
   edit memory = @memories[@position_of(said) else return]
   memory.strength = min(memory.strength + reward.gain, 100)
   memory.got_reaction = true
+}
+
+// Hears the keeper's new ending for a stray, loses the stray, and learns the result in its place.
+pub fn Mind.turn(edit self, coax: Coax, day: Int) {
+  at = @memories.find_where(
+    memory => not memory.is_own and memory.saying.phrase.sounds_like(coax.stray())
+  ) else panic("a bird keeps its strays from the morning until its lesson")
+
+  @heard.extend(coax.said().words)
+  stray = @memories.remove(at)
+  if not @knows(coax.turned) {
+    lesson_step = Step { day, bird: @bird, phrase: coax.said(), source: :lesson }
+    saying = Saying { phrase: coax.turned, history: stray.saying.history + [lesson_step] }
+    strength = if coax.earns_peanut { copy_strength } else { min(splice_strength, stray.strength) }
+    @memories.push(@new_memory(saying, :splice(coax.splice), strength, day))
+  }
+
+  if coax.earns_peanut { @reward(coax.turned, :treat) }
 }
 
 // `splice` is there if the bird has only just made the phrase up.

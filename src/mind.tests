@@ -1,5 +1,6 @@
 import random
 import ./phrase { known }
+import ./pickup
 
 fn polly() -> Mind { Mind.new(:polly, [known("Polly wants a cracker!")], 1) }
 
@@ -54,6 +55,54 @@ test "a forgotten phrase from home is the bird's own again when it's relearned" 
   for _ in 0..14 { _ = mind.sleep() }
   mind.overhear("polly wants a cracker")
   expect mind.memories[0].is_own
+}
+
+// Polly's owner would love "birthday".
+fn Mind.be_coaxed(edit self, stray: Str, said: Str) {
+  expected = pickup.Expectations { vocabulary: @arrived_with, sore_words: [], wish: "birthday" }
+  @turn(Coax(known(stray), known(said), expected), 3)
+}
+
+test "a coax that earns a peanut leaves the result as a lesson in it would" {
+  ending = each("a birthday", "a cracker")
+  turned = known("Polly wants {ending}")
+
+  // By then the phrase from home is at 80, at 20 or forgotten.
+  var coaxed = polly()
+  for _ in 0..each(0, 10, 14) { _ = coaxed.sleep() }
+  var taught = copy coaxed
+  taught.hear(Saying { phrase: turned }, :lesson, 3)
+  taught.reward(turned, :treat)
+
+  coaxed.overhear("Polly wants a divorce")
+  coaxed.be_coaxed("Polly wants a divorce", ending)
+  for _ in 0..3 {
+    expect coaxed.knows(turned) and coaxed.strengths() == taught.strengths()
+    expect coaxed.strays().size == taught.strays().size
+    _ = coaxed.sleep()
+    _ = taught.sleep()
+  }
+}
+
+test "any other new result starts at 20, or at the stray's strength if that's less" {
+  (nights, strength) = each((0, 20), (1, 15))
+  var mind = polly()
+  mind.overhear("Hand over the rum!")
+  for _ in 0..nights { _ = mind.sleep() }
+  mind.be_coaxed("Hand over the rum!", "the tea")
+  expect mind.strays().map(stray => (stray.saying.phrase.quoted(), Int(stray.strength)))
+    == [(`"Hand over the tea"`, strength)]
+  _ = mind.sleep()
+  expect mind.strength_of(known("Hand over the tea")) == strength - 10
+}
+
+test "a result that the bird knows, and that earns no peanut, is left as it was" {
+  var mind = polly()
+  mind.overhear("HAND OVER THE TEA!")
+  before = copy mind.memories
+  mind.overhear("Hand over the rum!")
+  mind.be_coaxed("Hand over the rum!", "the tea")
+  expect mind.memories == before
 }
 
 test "a bird splices two phrases that share a word, and remembers where they came from" {

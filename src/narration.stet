@@ -6,6 +6,7 @@ import ./chatter { Remark }
 import ./diary { Booking }
 import ./fittings { Room }
 import ./house { DayReport, Departure }
+import ./lesson { Coax }
 import ./pickup { Reaction }
 import ./prose { series, wrap }
 
@@ -68,9 +69,11 @@ fn is_stray(remark: Remark) -> Bool {
     and not guest.vocabulary().any(own => own.sounds_like(remark.sound.saying.phrase))
 }
 
-fn response_words(listener: Guest, response: Response, voice: Voice) -> Str {
-  if voice == :lesson(listener) { return "earns a peanut" }
+fn response_words(listener: Guest, response: Response, voice: Voice) -> Text {
   match response {
+    :turns(coax) if coax.earns_peanut => "turns {change(coax)}; {listener.called} earns a peanut"
+    :turns(coax) => "turns {change(coax)}"
+    _ if voice == :lesson(listener) => "earns a peanut"
     :copies => "COPIES it"
     :echoes => "says it back"
     :applauds => match listener.manner {
@@ -81,6 +84,8 @@ fn response_words(listener: Guest, response: Response, voice: Voice) -> Str {
     }
   }
 }
+
+pub fn change(coax: Coax) -> Text { "{coax.stray().quoted()} into {coax.turned.quoted()}" }
 
 fn pickup_scene(departure: Departure) -> List<Text> {
   guest = departure.booking.guest

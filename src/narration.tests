@@ -30,6 +30,16 @@ test "a new splice names its joint, on a second line if need be" {
   ]
 }
 
+test "a coax's line says what the pupil turns, before any peanut" {
+  (wish, peanut) = each(("bed", "; Polly earns a peanut"), ("sea", ""))
+  expected = pickup.Expectations { vocabulary: [], sore_words: [], wish }
+  coax = Coax(known("Go to town"), known("to bed"), expected)
+  expect overheard(remark(:lesson(:polly), "to bed", [(:polly, :turns(coax))]))
+      .map(line => copy line.trim())
+      .join(" ")
+    == `You, to Polly: "to bed" (Polly turns "Go to town" into "Go to bed"` + "{peanut})"
+}
+
 test "a pickup shows each line with its reaction, what was missed, and the bill" {
   booking = house.House(0).diary.bookings[0]
   expect booking.guest == :polly

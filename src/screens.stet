@@ -85,12 +85,11 @@ pub fn placement(bird: Bird) -> Text {
 // All that the keeper has arranged for a bird.
 pub fn setup(house: House, bird: Bird) -> List<Text> {
   lesson = bird.lesson else return [placement(bird)]
-  reaction = pickup.foresee(house.booking(bird).expectations(), lesson)
-  [
-    placement(bird),
-    "  Today's lesson: {lesson.quoted()}",
-    "  {bird.guest.owner().name} would {forecast(reaction)}.",
-  ]
+  var lines: List<Text> = [placement(bird), "  Today's lesson: {lesson.said().quoted()}"]
+  if lesson is :coax(coax) { lines.push("  It will turn {narration.change(coax)}") }
+
+  reaction = pickup.foresee(house.booking(bird).expectations(), lesson.learned())
+  lines + ["  {bird.guest.owner().name} would {forecast(reaction)}."]
 }
 
 fn forecast(reaction: Reaction) -> Text {
