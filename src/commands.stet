@@ -14,22 +14,23 @@ pub data Reply { lines: List<Text>, is_last: Bool = false }
 // Why a line was refused.
 data Mistake { message: Text }
 
-table Verb | operands: Str    | purpose: Str {
-  next     | ""               | "play the day"
-  move     | "BIRD CAGE|ROOM" | "change cages, trading with any bird that's there"
-  cover    | "BIRD"           | "it says and hears nothing until it's uncovered"
-  uncover  | "BIRD"           | "take the cover off"
-  toy      | "BIRD TOY|none"  | "give it the mirror, the bell or the puzzle"
-  teach    | "BIRD PHRASE"    | "give it a lesson today in any phrase you like"
-  drill    | "BIRD"           | "give it a lesson in its weakest phrase from home"
-  cancel   | "BIRD"           | "call off its lesson"
-  look     | "BIRD"           | "show what it knows, how well, and whom it admires"
-  trace    | "BIRD"           | "show where its stray phrases came from"
-  house    | ""               | "show the cages"
-  diary    | ""               | "show the bookings"
-  rules    | ""               | "explain parrots"
-  help     | ""               | "show this list"
-  quit     | ""               | "close the house and see the books"
+table Verb | operands: Str        | purpose: Str {
+  next     | ""                   | "play the day"
+  move     | "BIRD CAGE|ROOM"     | "change cages, trading with any bird that's there"
+  cover    | "BIRD"               | "it says and hears nothing until it's uncovered"
+  uncover  | "BIRD"               | "take the cover off"
+  toy      | "BIRD TOY|none"      | "give it the mirror, the bell or the puzzle"
+  teach    | "BIRD PHRASE"        | "give it a lesson today in any phrase you like"
+  drill    | "BIRD"               | "give it a lesson in its weakest phrase from home"
+  coax     | "BIRD NUMBER PHRASE" | "give it a lesson in a new ending for a stray"
+  cancel   | "BIRD"               | "call off its lesson"
+  look     | "BIRD"               | "show what it knows, how well, and whom it admires"
+  trace    | "BIRD"               | "show where its stray phrases came from"
+  house    | ""                   | "show the cages"
+  diary    | ""                   | "show the bookings"
+  rules    | ""                   | "explain parrots"
+  help     | ""                   | "show this list"
+  quit     | ""                   | "close the house and see the books"
 }
 
 pub fn respond(edit house: House, line: [u8]) -> Reply {
@@ -71,6 +72,7 @@ fn obey(edit house: House, line: [u8]) -> Reply {
     :toy => give_order(edit house, verb, rest, (_, toy) => :set_toy(read_toy(toy)))
     :teach => give_order(edit house, verb, rest, (_, said) => :set_lesson(phrase.parse(said)))
     :drill => give_order(edit house, verb, rest, (bird, _) => :set_lesson(weakest_phrase(bird)))
+    :coax => give_coax(edit house, rest)
     :cancel => give_order(edit house, verb, rest, (_, _) => :set_lesson(none))
     :look => Reply { lines: screens.look(house, read_bird(house, verb, rest).0) }
     :trace => Reply { lines: screens.origins(read_bird(house, verb, rest).0) }
@@ -93,7 +95,7 @@ fn Verb.form(self) -> Text { "{@name} {@operands}".trim() }
 fn usage(verb: Verb) -> Mistake { Mistake { message: "Type it like this: {verb.form()}" } }
 
 fn help() -> List<Text> {
-  Verb.all.map(verb => "  {verb.form().pad_end(21)}{verb.purpose}")
+  Verb.all.map(verb => "  {verb.form().pad_end(25)}{verb.purpose}")
 }
 
 fn next_day(edit house: House) -> Reply {
@@ -155,6 +157,25 @@ fn read_toy(typed: Str) -> Toy? {
 
   toys = series(Toy.all.map(toy => copy toy.name))
   Toy.from_name(name) else fail Mistake { message: "The toys are the {toys}." }
+}
+
+// The form is checked before the name, so that a line with no BIRD is told what to type.
+fn give_coax(edit house: House, operands: Str) -> Reply {
+  (digits, said) = first_word(first_word(operands).1)
+  if said.is_empty() or not digits.bytes.all(byte => byte.is_digit()) { fail usage(:coax) }
+
+  give_order(edit house, :coax, operands, (bird, _) => {
+    :coax(read_stray(bird, digits), phrase.parse(said))
+  })
+}
+
+fn read_stray(bird: Bird, digits: Str) -> Phrase {
+  strays = bird.mind.strays()
+  if digits.to_int() is some(number) and strays.get(number - 1) is some(stray) {
+    return stray.saying.phrase
+  }
+
+  fail Mistake { message: "{bird.guest.called} has no stray {digits}." }
 }
 
 fn weakest_phrase(bird: Bird) -> Phrase {

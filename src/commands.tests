@@ -263,3 +263,158 @@ test "a blank line does nothing, and one that isn't text is refused" {
   expect house.type_line(" \t").is_empty() and house.day == 1
   expect respond(edit house, [0xff]).lines == ["That line isn't UTF-8 text."]
 }
+
+// Plays the day, and returns what's printed with its lines run together.
+fn House.next_story(edit self) -> Text {
+  @type_line("next").map(line => copy line.trim()).join(" ")
+}
+
+test "a coax turns a stray that would offend into a wish come true" {
+  var house = buttons_last_day()
+  shown: List<Text> = [
+    "Button is in cage 7 in the attic, with the bell.",
+    `  Today's lesson: "you little rainbow!"`,
+    `  It will turn "Run, you damn donkey!" into "Run, you little rainbow!"`,
+    "  Miss Honeywell would love it.",
+  ]
+
+  expect house.type_line("coax button 1 you little rainbow!") == shown
+  expect house.type_line("look button").first_items(4) == shown
+
+  story = house.next_story()
+  expect story.contains(
+    `You, to Button: "you little rainbow!" (Button turns "Run, you damn donkey!" into `
+      + `"Run, you little rainbow!"; Button earns a peanut)`
+  )
+  expect story.contains(`Button: "Run, you little rainbow!" Miss Honeywell claps.`)
+  expect not story.contains(`Button: "Run, you damn donkey!"`)
+  expect story.contains("5 stars. Miss Honeywell pays")
+}
+
+// Doom's phrases from home are at 50. His strays are "He looks so peaceful in a tie." (67), "Life
+// is so peaceful in a tie." (34) and "I am sorry for your loss." (19).
+fn doom_alone() -> House { season_after(5, ["move doom attic", "toy doom bell"]) }
+
+test "a coax mends a spliced phrase from home" {
+  var house = doom_alone()
+  expect house.type_line("coax doom 2 so unfair.")[2..] == [
+    `  It will turn "Life is so peaceful in a tie." into "Life is so unfair."`,
+    "  Kevin would know it from home.",
+  ]
+
+  story = house.next_story()
+  expect story.contains("Doom earns a peanut") and not story.contains("Doom drops")
+  expect house.type_line("look doom").last_items(7) == [
+    `  #####.....  44 shaky "You are not my real dad!"`,
+    `  #####.....  44 shaky "I hate this house."`,
+    `  #####.....  44 shaky "Get out of my room!"`,
+    `  ########## 100 firm  "Life is so unfair."`,
+    "Strays",
+    `  ######....  57 firm  1. "He looks so peaceful in a tie."`,
+    `  #.........   9 shaky 2. "I am sorry for your loss."`,
+  ]
+}
+
+test "a coax muddles a strong stray, which can be traced until it fades" {
+  var house = doom_alone()
+  expect house.type_line("coax doom 1 so very tired").last() == "  Kevin would count it as a stray."
+
+  story = house.next_story()
+  expect story.contains(
+    `(Doom turns "He looks so peaceful in a tie." into "He looks so very tired")`
+  )
+  expect not story.contains("peanut") and not story.contains("Doom drops")
+  expect house.strays_of("doom") == [
+    `  ###.......  24 shaky 1. "Life is so peaceful in a tie."`,
+    `  #.........  10 shaky 2. "He looks so very tired"`,
+    `  #.........   9 shaky 3. "I am sorry for your loss."`,
+  ]
+
+  expect house.type_line("trace doom").last_items(5) == [
+    `"He looks so very tired"`,
+    `  Day 3: Morris arrived knowing "He looks so peaceful in a tie."`,
+    `  Day 4: Doom copied Morris's "He looks so peaceful in a tie."`,
+    `  Day 6: Doom heard you teach "so very tired"`,
+    `  Day 6: Doom spliced two at "so" to make "He looks so very tired"`,
+  ]
+
+  expect house.type_line("next").has(`  Doom drops "He looks so very tired"`)
+}
+
+const untouched_stray = `  ######....  57 firm  1. "He looks so peaceful in a tie."`
+
+test "a second coax replaces the first" {
+  var house = doom_alone()
+  expect house.type_line("coax doom 1 a tie so pretty, so new")[2..] == [
+    `  It will turn "He looks so peaceful in a tie." into "He looks so pretty, so new"`,
+    `  Kevin would turn purple at "pretty".`,
+  ]
+
+  _ = house.type_line("coax doom 3 sorry about that")
+  expect house.lessons_left() == 1
+  _ = house.type_line("next")
+  expect house.strays_of("doom") == [
+    untouched_stray,
+    `  ###.......  24 shaky 2. "Life is so peaceful in a tie."`,
+    `  #.........   9 shaky 3. "I am sorry about that"`,
+  ]
+}
+
+const coax_form = "Type it like this: coax BIRD NUMBER PHRASE"
+
+test "a coax that's refused says why, and leaves today's lesson as it was" {
+  var house = doom_alone()
+  _ = house.type_line("drill doom")
+  (line, reply) = each(
+    ("coax doom 4 so what", "Doom has no stray 4."),
+    ("coax doom 0 so what", "Doom has no stray 0."),
+    ("coax doom 18446744073709551617 so what", "Doom has no stray 18446744073709551617."),
+    ("coax doom 1 He sings", "Those two have no word to join at."),
+    ("coax doom 1 quite so", "Those two have no word to join at."),
+    ("coax doom 1 SO peaceful in a tie!", "That would leave the stray as it is."),
+    ("coax doom so what", coax_form),
+    ("coax doom 1", coax_form),
+    ("coax doom", coax_form),
+    ("coax", coax_form),
+    ("coax 1 so what", coax_form),
+    ("coax doom +1 so what", coax_form),
+    ("coax doom -1 so what", coax_form),
+    ("coax doom 1. so what", coax_form),
+    ("coax captain 1 so what", "No bird of that name is here."),
+    ("coax doom 1 ?!", "A phrase needs at least one word."),
+    ("coax doom 1 so \u{1b}[2J", "No parrot can pronounce a control character."),
+  )
+
+  before = copy house.birds
+  expect house.type_line(line) == [reply] and house.birds == before
+}
+
+test "a coax is read like any order, and its number may have zeros before it" {
+  var house = doom_alone()
+  expect house.type_line("COAX  Do\t002  “so what”")[2]
+    == `  It will turn "Life is so peaceful in a tie." into "Life is so what"`
+}
+
+test "a coax takes one of the day's lessons, and a cover calls it off" {
+  var house = doom_alone()
+  for line in ["drill lucky", "drill polly"] { _ = house.type_line(line) }
+  expect house.type_line("coax doom 1 so what")
+    == ["You've no time for another lesson today, unless you cancel one."]
+
+  _ = house.type_line("cancel polly")
+  expect house.type_line("coax doom 1 so what").has(`  Today's lesson: "so what"`)
+  expect house.lessons_left() == 0
+  _ = house.type_line("cover doom")
+  expect house.type_line("coax doom 1 so what") == ["You can't teach a bird under a cover."]
+  _ = house.type_line("next")
+  expect house.strays_of("doom")[0] == untouched_stray
+}
+
+test "a coax into a stray that the bird knows leaves just that one, no stronger" {
+  var house = season_after(0, ["move doom attic", "toy doom bell"])
+  for lesson in ["teach doom Go to bed", "teach doom Go to town", "coax doom 1 to bed"] {
+    for line in [lesson, "next"] { _ = house.type_line(line) }
+  }
+
+  expect house.strays_of("doom") == [`  ######....  55 firm  1. "Go to bed"`]
+}
