@@ -95,7 +95,7 @@ fn Verb.form(self) -> Text { "{@name} {@operands}".trim() }
 fn usage(verb: Verb) -> Mistake { Mistake { message: "Type it like this: {verb.form()}" } }
 
 fn help() -> List<Text> {
-  Verb.all.map(verb => "  {verb.form().pad_end(25)}{verb.purpose}")
+  Verb.all.map(verb => "  {verb.form().pad_end(25)}{verb.purpose}") + screens.coax_help()
 }
 
 fn next_day(edit house: House) -> Reply {

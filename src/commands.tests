@@ -418,3 +418,19 @@ test "a coax into a stray that the bird knows leaves just that one, no stronger"
 
   expect house.strays_of("doom") == [`  ######....  55 firm  1. "Go to bed"`]
 }
+
+test "the help and the rules have three examples of coaxing, which do what they say" {
+  var house = doom_alone()
+  page = house.type_line(each("help", "rules"))
+  expect page.all(line => line.size <= prose.line_width)
+
+  var examples = 0
+  for at, line in page {
+    operands = line.cut_text(": coax ").1 else continue
+    house = if operands.starts_with("button") { buttons_last_day() } else { doom_alone() }
+    expect house.type_line("coax {operands}")[2] == page[at + 1].replace("  turns", "It will turn")
+    examples += 1
+  }
+
+  expect examples == 3
+}

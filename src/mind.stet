@@ -10,9 +10,10 @@ pub type Strength = Int where 1 <= it <= 100
 // At pickup, a bird that isn't sulking always says a phrase that's at least this strong.
 pub const firm = 50
 
+pub const splice_strength = 20
+
 const arrival_strength = 80
 const copy_strength = 25
-const splice_strength = 20
 const lesson_gain = 50
 const reaction_gain = 14
 const own_fade = 6

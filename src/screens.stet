@@ -224,11 +224,39 @@ pub fn rules() -> List<Text> {
       Company and toys cheer a bird. Solitude, covers and changing rooms upset it. A sulking bird
       talks less, and holds back about half of its recital.
       """,
+    """
+      A coax is a lesson that offers a stray a new ending. The two join at the stray's earliest word,
+      other than its first, that your phrase has before its own last word. The bird loses the stray
+      and learns the result, while its roommates hear only what you say.
+      """,
+    """
+      If the owner would love the result or know it from home, the bird earns a peanut, as in any
+      lesson. Otherwise it gets no reaction, and a new result starts at {mind.splice_strength}, or at
+      the stray's strength if that's less. What you're told of an owner, in a look or with a lesson,
+      is how they'd take that phrase if the bird recited no other stray.
+      """,
   ]
 
   paragraphs.flat_map(paragraph => wrap(paragraph.replace("\n", " ")) + [""])
     + Room.all.map(room => "  {room.name.pad_end(9)}{room.note}")
     + Toy.all.map(toy => "  {toy.name.pad_end(9)}{toy.effect}")
+    + coax_help()
+}
+
+// Both the help and the rules end with this.
+pub fn coax_help() -> List<Text> {
+  text = """
+
+    To coax a stray, give its number from "look", and a phrase that shares a word.
+      Mend a spliced phrase from home: coax doom 2 so unfair.
+        turns "Life is so peaceful in a tie." into "Life is so unfair."
+      Make a wish come true: coax button 1 you little rainbow!
+        turns "Run, you damn donkey!" into "Run, you little rainbow!"
+      Muddle a strong stray, so that it fades: coax doom 1 so very tired
+        turns "He looks so peaceful in a tie." into "He looks so very tired"
+    """
+
+  text.lines().map(line => copy line)
 }
 
 pub fn closing(house: House) -> List<Text> {
