@@ -15,13 +15,15 @@ type Boarder {
   room: Text = "",
   is_covered: Bool = false,
   idols: List<Text> = [],
+  lesson: Words = [],
+  coax: (Words, Words)? = none,  // These are the stray and the result that were last shown.
 }
 
 pub type Audit {
   boarders: Map<Text, Boarder> = Map(),
   day: Int = 0,
   arrival: List<Text> = [],  // These are the lines so far about the bird that's arriving.
-  subject: Text = "",        // This is the bird that's being picked up.
+  subject: Text = "",        // This is the bird that's being shown or picked up.
   room: Text = "",
   recital: List<Words> = [],
   missed: List<Words> = [],
@@ -36,6 +38,8 @@ pub type Audit {
   pub readonly copies: Int = 0,
   pub readonly pickups: Int = 0,
   pub readonly wishes: Int = 0,
+  pub readonly coaxes: Int = 0,
+  pub readonly coax_peanuts: Int = 0,
 }
 
 type Part = morning | arrival | chatter | pickup | night | books
@@ -43,8 +47,22 @@ type Part = morning | arrival | chatter | pickup | night | books
 // The transcript has to show the table of cages after each day's last order.
 pub fn audit(transcript: Str) -> Audit {
   var audit = Audit {}
-  for line in transcript.replace("\n        (", " (").lines() { audit.read_line(line) }
+  for line in unwrapped(transcript) { audit.read_line(line) }
   audit
+}
+
+// Puts a remark's notes back on its own line.
+fn unwrapped(transcript: Str) -> List<Text> {
+  var lines = List<Text>()
+  for line in transcript.replace("\n        (", " (").lines() {
+    if lines.last() is some(last) and last.contains("\" (") and not last.ends_with(")") {
+      lines[lines.size - 1] += " {line.trim()}"
+    } else {
+      lines.push(line)
+    }
+  }
+
+  lines
 }
 
 fn between(text: Str, before: Str, after: Str) -> Str {
@@ -59,6 +77,11 @@ fn number_between(text: Str, before: Str, after: Str) -> Int {
 fn first_quote(line: Str) -> Words {
   words = between(line, "\"", "\"").words().map(word => word.trim_chars(punctuation).lower_ascii())
   words.filter(word => not word.is_empty())
+}
+
+// Reads `"…" into "…"`.
+fn stray_and_result(text: Str) -> (Words, Words) {
+  (first_quote(text), first_quote("\"{between(text, "\" into \"", "\"")}\""))
 }
 
 const punctuation = ascii_set(".,!?&-")
@@ -97,6 +120,7 @@ fn Audit.read_line(edit self, line: Str) {
       :pickup => @read_pickup(line)
       :night => {
         name = line.trim().cut(' ').0
+        expect @boarder(name).knows.has(first_quote(line))
         @boarder(name).knows.retain(known => known != first_quote(line))
       }
     }
@@ -144,7 +168,54 @@ fn Audit.read_morning(edit self, line: Str) {
     boarder.room = cells[1]
     boarder.is_covered = cells.has("covered")
     boarder.idols = cells.filter_map(cell => cell.strip_suffix("!")).map(idol => copy idol)
+    strays = Set.of(boarder.knows.filter(known => not boarder.home.has(known)))
+    expect cells[if cells[3] == "TONIGHT" { 5 } else { 6 }] == "{strays.size}"
+  } else if cells is [name, "is", "in", "cage", ..] {
+    @subject = name
+    @boarder(name).coax = none
+  } else if line.starts_with("  ") and not @subject.is_empty() {
+    @read_preview(line)
   }
+}
+
+// Reads the lines about a bird's lesson and its strays, and checks what they say of its owner.
+fn Audit.read_preview(edit self, line: Str) {
+  edit boarder = @boarder(@subject)
+  if line.starts_with("  Today's lesson: ") {
+    boarder.lesson = first_quote(line)
+  } else if line.starts_with("  It will turn ") {
+    (stray, turned) = stray_and_result(line)
+    expect boarder.knows.has(stray) and not boarder.home.has(stray) and turned != stray
+    expect turned == joined(stray, boarder.lesson)
+    boarder.coax = (stray, turned)
+  } else if line.starts_with("  #") and line.contains(". \"") {
+    view = boarder.view_of(first_quote(line))
+    expect line.ends_with(" (offends)") == view.starts_with("turn purple")
+    expect line.ends_with(" (wished for)") == (view == "love it")
+  } else if line.contains(" would ") and not line.contains(". \"") and line.ends_with(".") {
+    expect line.ends_with(" would {boarder.view_of(boarder.coax?.1 else boarder.lesson)}.")
+  }
+}
+
+// They join at the stray's earliest word, other than its first, that the lesson has before its
+// last.
+fn joined(stray: Words, lesson: Words) -> Words? {
+  for at in 1..stray.size {
+    enter = lesson[..lesson.size - 1].find(stray[at]) else continue
+    return stray[..at] + lesson[enter..]
+  }
+
+  none
+}
+
+// How the owner would take the phrase, if there were no other stray.
+fn Boarder.view_of(self, said: Words) -> Text {
+  if @home.has(said) { return "know it from home" }
+  for word in said.flat_map(whole => whole.split_in(ascii_set("-'")).map(part => copy part)) {
+    if @sore_words.has(word) { return "turn purple at \"{word}\"" }
+  }
+
+  if @wish is some(word) and is_heard_in(said, word) { "love it" } else { "count it as a stray" }
 }
 
 fn Boarder.is_awake_in(self, room: Str) -> Bool { @room == room and not @is_covered }
@@ -193,7 +264,20 @@ fn Audit.read_chatter(edit self, line: Str) {
     edit listener = @boarder(name)
     if not listener.is_awake_in(@room) { expect not aside.contains(name) }
     if listener.is_awake_in(@room) and name != speaker { listener.could_hear.extend(said) }
-    if aside.contains("{name} earns a peanut") { listener.knows.push(said) }
+    earns_peanut = aside.contains("{name} earns a peanut")
+    if speaker == "You, to {name}" and listener.coax.take() is some((stray, turned)) {
+      expect said == listener.lesson and not aside.contains("{name} COPIES")
+      expect stray_and_result(between(aside, "{name} turns ", ";")) == (stray, turned)
+      expect earns_peanut == (listener.view_of(turned) is "love it" | "know it from home")
+      listener.knows.retain(known => known != stray)
+      listener.knows.push(turned)
+      @coaxes += 1
+      if earns_peanut { @coax_peanuts += 1 }
+    } else {
+      expect not aside.contains("{name} turns")
+      if earns_peanut { listener.knows.push(said) }
+    }
+
     if aside.contains("{name} COPIES") {
       expect not is_bird or listener.idols.has(speaker)
       listener.knows.push(said)

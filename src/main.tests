@@ -126,3 +126,43 @@ test "a transcript with splices at an accented word keeps the rules" with scenar
     expect transcript.contains(`newly spliced at "café"`) and audit(transcript).splices > 0
   })
 }
+
+// A season in which birds are looked at and coaxed at random. Each ending has words that many
+// strays share, and may finish with an owner's word or a phrase from home.
+fn coaxing_season(seed: Int) -> Text {
+  var rng = random.new(seed), input = ""
+  for _ in 0..35 {
+    for _ in 0..48 {
+      guest = Guest.all[rng.below(Guest.all.size)]
+      ending = match rng.below(4) {
+        0 => "the is a your you {guest.owner().fond_word}"
+        1 => "a you your is the {guest.owner().sore_words[0]}"
+        2 => "is your the a you muddle"
+        else => guest.vocabulary()[rng.below(4)].quoted()
+      }
+
+      input += match rng.below(12) {
+        0 => "move {guest.name} {rng.between(1, 8)}\n"
+        1 => "toy {guest.name} {["mirror", "bell", "puzzle"][rng.below(3)]}\n"
+        2 => "teach {guest.name} {ending}\n"
+        3 => "look {guest.name}\n"
+        else => "coax {guest.name} {rng.between(1, 3)} {ending}\n"
+      }
+    }
+
+    input += "house\nnext\n"
+  }
+
+  input
+}
+
+test "a transcript with coaxes keeps the rules" with scenarios {
+  set_time_limit(120s)
+  seed = each(0..10)
+  with_game(() => {
+    season = run_command("--seed {seed}", input: coaxing_season(seed))
+    expect season.exit_code == 0
+    found = audit(season.stdout)
+    expect found.pickups >= 8 and 0 < found.coax_peanuts < found.coaxes
+  })
+}
