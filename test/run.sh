@@ -13,3 +13,11 @@ awk 'BEGIN { printf "teach captain"; for (i = 0; i < 10000; i++) printf " your w
 cat long days | "$PROGRAM" --seed 3 > third
 grep -q '^  \* Captain: "your w0 your w1 .* your w9999"' third
 grep -q 'The season is over' third
+
+# A coax has none either. These two phrases have 100,000 words each, and share only the last but one.
+words() { awk -v w="$1" 'BEGIN { for (i = 0; i < 100000; i++) printf " %s%d", w, i }'; }
+printf 'teach captain%s so long\nnext\ncoax captain 1%s so what\n' "$(words a)" "$(words b)" > coax
+printf 'next\nlook captain\n' | cat coax - days | "$PROGRAM" --seed 3 > fourth
+grep -q '^  It will turn "a0 a1 .* a99999 so long" into "a0 a1 .* a99999 so what"$' fourth
+grep -q '^  #.* [0-9]\. "a0 a1 .* a99999 so what"$' fourth
+grep -q 'The season is over' fourth
