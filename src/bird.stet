@@ -122,7 +122,24 @@ pub spec fn Bird.toy_allows(self, response: Response, voice: Voice) -> Bool {
   voice == :lesson(@guest) or (@toy != :puzzle and (@toy != :bell or response != :echoes))
 }
 
+// In its own lesson, a bird that's being coaxed turns that stray. Nothing else turns one.
+pub spec fn Bird.lesson_allows(self, response: Response, voice: Voice) -> Bool {
+  if voice == :lesson(@guest) and @lesson is some(:coax(coax)) {
+    response == :turns(coax)
+  } else {
+    response is not :turns(_)
+  }
+}
+
+// If this is the bird's own lesson, it's the one that the keeper set.
+pub spec fn Bird.may_expect(self, sound: Sound) -> Bool {
+  sound.voice != :lesson(@guest)
+    or (@lesson is some(lesson) and lesson.said() == sound.saying.phrase)
+}
+
 pub fn Bird.hear(edit self, sound: Sound, day: Int, edit rng: Rng) -> Response? {
+  proved require @may_expect(sound)
+
   // Nothing reaches a bird under a cover or in another room.
   claim if old @is_covered or room_of(old @cage) != sound.room {
     result is none and identical(self, old self)
@@ -139,18 +156,25 @@ pub fn Bird.hear(edit self, sound: Sound, day: Int, edit rng: Rng) -> Response? 
     result != :copies and @mind.memories.size == old @mind.memories.size
   }
 
-  claim if result is some(response) { (old self).toy_allows(response, sound.voice) }
+  claim if result is some(response) {
+    (old self).toy_allows(response, sound.voice) and (old self).lesson_allows(response, sound.voice)
+  }
 
-  // It learns the phrase if it copies it, and changes no other.
+  // It learns the phrase if it copies it, or trades a stray for a coax's result, and changes no
+  // other.
   claim every words: List<Word> {
-    @mind.follows(
-      old @mind,
-      words,
-      words == sound.saying.phrase.words and result == :copies,
-      words == sound.saying.phrase.words
-        and result is some(:copies | :echoes)
-        and delights(@guest, sound.voice),
-    )
+    if result is some(:turns(coax)) {
+      @mind.is_turned(old @mind, words, coax)
+    } else {
+      @mind.follows(
+        old @mind,
+        words,
+        words == sound.saying.phrase.words and result == :copies,
+        words == sound.saying.phrase.words
+          and result is some(:copies | :echoes)
+          and delights(@guest, sound.voice),
+      )
+    }
   }
 
   if not @is_awake_in(sound.room) { return none }

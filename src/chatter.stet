@@ -2,7 +2,9 @@
 import random { Rng }
 import ./bird { Bird, Response, Sound }
 import ./cast { Guest }
-import ./chatter_rules { are_different, has_fair_responses, has_listened, is_possible }
+import ./chatter_rules {
+  are_different, has_fair_responses, has_listened, has_taken_in, is_possible,
+}
 import ./fittings { room_of }
 import ./mind { Saying, Splice }
 import ./phrase
@@ -42,12 +44,11 @@ pub fn talk(edit birds: [Bird], day: Int, edit rng: Rng) -> List<Remark> {
 
     spec before = birds
     made = take_turn(edit birds, turn, day, edit rng)
-    spec added: [Remark] = if made is some(remark) { [remark] } else { [] }
-    prove every at, bird in birds { has_listened((old birds)[at], bird, remarks + added) } by {
-      listening_adds_up((old birds)[at], before[at], bird, remarks, added)
-    }
-
     if made is some(remark) {
+      prove every at, bird in birds { has_listened((old birds)[at], bird, remarks + [remark]) } by {
+        listening_adds_up((old birds)[at], before[at], bird, remarks, remark)
+      }
+
       proof was_possible(remark, old birds, before, remarks)
       remarks.push(remark)
     }
@@ -79,7 +80,11 @@ fn plan_turns(birds: [Bird], edit rng: Rng) -> List<Turn> {
 fn take_turn(edit birds: [Bird], turn: Turn, day: Int, edit rng: Rng) -> Remark? {
   proved require are_different(birds) and may_take(turn, birds)
   claim every at, bird in birds {
-    has_listened((old birds)[at], bird, if result is some(remark) { [remark] } else { [] })
+    if result is some(remark) {
+      has_taken_in((old birds)[at], bird, remark)
+    } else {
+      has_listened((old birds)[at], bird, [])
+    }
   }
 
   claim if result is some(remark) { is_possible(remark, old birds, []) }
@@ -101,7 +106,11 @@ fn take_turn(edit birds: [Bird], turn: Turn, day: Int, edit rng: Rng) -> Remark?
 fn speak(edit birds: [Bird], at: Size, day: Int, edit rng: Rng) -> Remark? {
   proved require are_different(birds) and may_take(:speech(at), birds)
   claim every i, bird in birds {
-    has_listened((old birds)[i], bird, if result is some(remark) { [remark] } else { [] })
+    if result is some(remark) {
+      has_taken_in((old birds)[i], bird, remark)
+    } else {
+      has_listened((old birds)[i], bird, [])
+    }
   }
 
   claim if result is some(remark) { is_possible(remark, old birds, []) }
@@ -120,14 +129,14 @@ fn speak(edit birds: [Bird], at: Size, day: Int, edit rng: Rng) -> Remark? {
 
 // Offers a sound to every bird but its speaker. Each knows whether it's in earshot.
 fn air(edit birds: [Bird], sound: Sound, day: Int, edit rng: Rng) -> Remark {
-  proved require are_different(birds)
+  proved require are_different(birds) and every bird in birds { bird.may_expect(sound) }
   claim result.sound == sound and result.splice is none and not result.is_mirrored
   claim has_fair_responses(result, old birds)
   claim every at, bird in birds {
     if sound.voice == :bird(bird.guest) {
       identical(bird, (old birds)[at])
     } else {
-      has_listened((old birds)[at], bird, [result])
+      has_taken_in((old birds)[at], bird, result)
     }
   }
 
@@ -157,9 +166,9 @@ pub fn company_of(bird: Bird, birds: [Bird]) -> List<Guest> {
   })
 }
 
-proof fn listening_adds_up(was: Bird, then: Bird, now: Bird, earlier: [Remark], later: [Remark]) {
-  require has_listened(was, then, earlier), has_listened(then, now, later)
-  claim has_listened(was, now, earlier + later)
+proof fn listening_adds_up(was: Bird, then: Bird, now: Bird, earlier: [Remark], next: Remark) {
+  require has_listened(was, then, earlier), has_taken_in(then, now, next)
+  claim has_listened(was, now, earlier + [next])
 }
 
 // What the birds can say now, they could say given the morning and the remarks since.

@@ -4,6 +4,7 @@ import ./bird { Bird, Response, Sound }
 import ./cast { Guest }
 import ./chatter { Remark }
 import ./fittings { room_of }
+import ./lesson { Coax }
 import ./phrase { Phrase, Word }
 import ./mind
 
@@ -30,33 +31,58 @@ pub spec fn traces_back(said: Phrase, bird: Bird, remarks: [Remark]) -> Bool {
   }
 }
 
-// In one of these remarks, the bird copied the phrase or made it by a splice.
-pub spec fn has_learned(guest: Guest, words: [Word], remarks: [Remark]) -> Bool {
-  any remark in remarks {
-    remark.sound.saying.phrase.words == words and teaches(remark, guest)
-  }
+// The remark is a coax, in which the bird lost this stray.
+pub spec fn takes_away(remark: Remark, guest: Guest, words: [Word]) -> Bool {
+  coax_in(remark.responses, guest) is some(coax) and coax.stray().words == words
 }
 
-pub spec fn teaches(remark: Remark, guest: Guest) -> Bool {
-  remark.responses.has((guest, :copies))
-    or (remark.sound.voice == :bird(guest) and remark.splice is not none)
+pub spec fn coax_in(responses: [(Guest, Response)], guest: Guest) -> Coax? {
+  some((_, :turns(coax))) = responses.first_where(((who, _)) => who == guest) else return none
+  coax
+}
+
+// The bird copied the phrase, made it by a splice or was coaxed into it.
+pub spec fn teaches(remark: Remark, guest: Guest, words: [Word]) -> Bool {
+  if coax_in(remark.responses, guest) is some(coax) { return coax.turned.words == words }
+
+  remark.sound.saying.phrase.words == words
+    and (remark.responses.has((guest, :copies))
+      or (remark.sound.voice == :bird(guest) and remark.splice is not none))
+}
+
+pub spec fn has_lost(guest: Guest, words: [Word], remarks: [Remark]) -> Bool {
+  any remark in remarks { takes_away(remark, guest, words) }
+}
+
+// One of these remarks taught it the phrase, and no later one took it away.
+pub spec fn has_learned(guest: Guest, words: [Word], remarks: [Remark]) -> Bool {
+  last = remarks.last() else return false
+  not takes_away(last, guest, words)
+    and (teaches(last, guest, words) or has_learned(guest, words, remarks[..remarks.size - 1]))
 }
 
 pub spec fn knows_after(bird: Bird, words: [Word], remarks: [Remark]) -> Bool {
-  bird.mind.has_phrase(words) or has_learned(bird.guest, words, remarks)
+  (bird.mind.has_phrase(words) and not has_lost(bird.guest, words, remarks))
+    or has_learned(bird.guest, words, remarks)
 }
 
+// One of these remarks got the phrase a reaction, and no later one took it away.
 pub spec fn got_reaction(guest: Guest, words: [Word], remarks: [Remark]) -> Bool {
-  any remark in remarks {
-    remark.sound.saying.phrase.words == words and rewards(remark, guest)
-  }
+  last = remarks.last() else return false
+  not takes_away(last, guest, words)
+    and (rewards(last, guest, words) or got_reaction(guest, words, remarks[..remarks.size - 1]))
 }
 
 // A speaker gets a reaction from any companion's response, or from the mirror. A listener gets one
-// by saying the phrase back to a companion, or to the keeper in its own lesson.
-pub spec fn rewards(remark: Remark, guest: Guest) -> Bool {
+// by saying the phrase back to a companion, or to the keeper in its own lesson. A coax's result
+// gets one only with a peanut.
+pub spec fn rewards(remark: Remark, guest: Guest, words: [Word]) -> Bool {
+  if coax_in(remark.responses, guest) is some(coax) {
+    return coax.turned.words == words and coax.earns_peanut
+  }
+
   says_it_back = remark.responses.has((guest, :copies)) or remark.responses.has((guest, :echoes))
-  match remark.sound.voice {
+  remark.sound.saying.phrase.words == words and match remark.sound.voice {
     :bird(speaker) if speaker == guest => remark.is_mirrored or not remark.responses.is_empty()
     :bird(_) => says_it_back
     :lesson(pupil) => pupil == guest and says_it_back
@@ -64,18 +90,39 @@ pub spec fn rewards(remark: Remark, guest: Guest) -> Bool {
   }
 }
 
-// These remarks explain all that has changed in the bird.
+// This remark explains all that has changed in the bird.
+pub spec fn has_taken_in(was: Bird, now: Bird, remark: Remark) -> Bool {
+  now.is_kept_like(was)
+    and now.mind.heard.has_all(was.mind.heard)
+    and (every word in now.mind.heard { could_hear(was, word, [remark]) })
+    and every words: List<Word> {
+      if takes_away(remark, was.guest, words) {
+        not now.mind.has_phrase(words)
+      } else {
+        now.mind.follows(
+          was.mind,
+          words,
+          teaches(remark, was.guest, words),
+          rewards(remark, was.guest, words),
+        )
+      }
+    }
+}
+
+// These remarks explain all that has changed in the bird. A stray that's coaxed away starts again
+// as a phrase that it never knew.
 pub spec fn has_listened(was: Bird, now: Bird, remarks: [Remark]) -> Bool {
   now.is_kept_like(was)
     and now.mind.heard.has_all(was.mind.heard)
     and (every word in now.mind.heard { could_hear(was, word, remarks) })
     and every words: List<Word> {
-      now.mind.follows(
-        was.mind,
-        words,
-        has_learned(was.guest, words, remarks),
-        got_reaction(was.guest, words, remarks),
-      )
+      is_learned = has_learned(was.guest, words, remarks)
+      is_rewarded = got_reaction(was.guest, words, remarks)
+      if has_lost(was.guest, words, remarks) {
+        now.mind.has_phrase(words) == is_learned and now.mind.is_marked(words) == is_rewarded
+      } else {
+        now.mind.follows(was.mind, words, is_learned, is_rewarded)
+      }
     }
 }
 
@@ -91,14 +138,17 @@ pub spec fn has_spent_day(was: Bird, now: Bird, birds: [Bird], remarks: [Remark]
 }
 
 // By the next morning, a phrase that got a reaction is no weaker, and any other is weaker or gone.
+// A stray that was coaxed away counts as one that the bird didn't know in the morning.
 // The old mark is never set: an arrival has none, each night clears them, and no order sets one.
 pub spec fn fares_fairly(words: [Word], was: Bird, now: Bird, remarks: [Remark]) -> Bool {
+  is_kept = was.mind.has_phrase(words) and not has_lost(was.guest, words, remarks)
   not now.mind.is_marked(words)
     and (knows_after(was, words, remarks) or not now.mind.has_phrase(words))
-    and if got_reaction(was.guest, words, remarks) or was.mind.is_marked(words) {
-      now.mind.has_phrase(words) and now.mind.strength(words) >= was.mind.strength(words)
+    and if got_reaction(was.guest, words, remarks) or (is_kept and was.mind.is_marked(words)) {
+      now.mind.has_phrase(words)
+        and (not is_kept or now.mind.strength(words) >= was.mind.strength(words))
     } else {
-      not was.mind.has_phrase(words) or now.mind.strength(words) < was.mind.strength(words)
+      not is_kept or now.mind.strength(words) < was.mind.strength(words)
     }
 }
 
@@ -148,6 +198,7 @@ pub spec fn could_respond(bird: Bird, response: Response, sound: Sound) -> Bool 
   not bird.is_covered
     and room_of(bird.cage) == sound.room
     and bird.toy_allows(response, sound.voice)
+    and bird.lesson_allows(response, sound.voice)
     and if sound.voice is :bird(speaker) {
       speaker != bird.guest and (response != :copies or bird.looks_up_to(speaker))
     } else {

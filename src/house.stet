@@ -146,6 +146,15 @@ pub fn House.lessons_left(self) -> Int {
 pub fn House.arrange(edit self, guest: Guest, order: Order) {
   claim if fails { identical(self, old self) }
 
+  // A coax is of the phrases that were named, and its peanut goes by the bird's own owner.
+  claim if succeeds and order is :coax(stray, said) {
+    any bird in @birds {
+      bird.guest == guest
+        and bird.lesson is some(:coax(coax))
+        and coax.is_made_of(stray, said, @booking(bird).expectations())
+    }
+  }
+
   at = @birds.find_where(bird => bird.guest == guest) else fail Refusal.not_here
   match order {
     :move_to_cage(cage) => {

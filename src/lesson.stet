@@ -27,13 +27,29 @@ pub type Coax {
   pub readonly turned: Phrase,
   pub readonly earns_peanut: Bool,
 }
+  // The result is a new phrase, joined at a word that both sources have, and has no other words.
+  claim mind.is_joined(@turned, @splice) and @turned.words != @splice.first.words
+  claim every word in @turned.words {
+    @splice.first.words.has(word) or @splice.second.words.has(word)
+  }
 
 pub table Uncoaxable | message: Str {
   no_joint           | "Those two have no word to join at."
   no_change          | "That would leave the stray as it is."
 }
 
+// It's made of these two at their earliest joint, and earns a peanut just if the owner is pleased.
+pub spec fn Coax.is_made_of(self, stray: Phrase, said: Phrase, expected: Expectations) -> Bool {
+  @splice.first == stray
+    and @splice.second == said
+    and phrase.is_earliest(stray, said, @splice.joint)
+    and @earns_peanut
+      == (pickup.includes(expected.vocabulary, @turned) or pickup.grants_wish(expected, @turned))
+}
+
 pub fn Coax.new(stray: Phrase, said: Phrase, expected: Expectations) -> Coax {
+  claim if succeeds { result.is_made_of(stray, said, expected) }
+
   joint = phrase.earliest_joint(stray, said) else fail Uncoaxable.no_joint
   turned = phrase.splice(stray, said, joint)
   if turned.sounds_like(stray) { fail Uncoaxable.no_change }

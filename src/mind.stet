@@ -185,8 +185,39 @@ pub fn Mind.reward(edit self, said: Phrase, reward: Reward) {
   memory.got_reaction = true
 }
 
+// A coax takes just its stray, gives just its result, and leaves every other phrase as it was.
+pub spec fn Mind.is_turned(self, was: Mind, words: [Word], coax: Coax) -> Bool {
+  is_result = words == coax.turned.words
+  if words == coax.stray().words {
+    was.has_phrase(words) and not @has_phrase(words)
+  } else {
+    @follows(was, words, is_result, is_result and coax.earns_peanut)
+  }
+}
+
 // Hears the keeper's new ending for a stray, loses the stray, and learns the result in its place.
 pub fn Mind.turn(edit self, coax: Coax, day: Int) {
+  claim @arrived_with == old @arrived_with and @heard.has_all(old @heard)
+  claim every word in @heard { (old @heard).has(word) or coax.said().words.has(word) }
+
+  claim every words: List<Word> { @is_turned(old self, words, coax) }
+
+  // The result's strength is written out as NOTES.md gives it.
+  spec had = (old self).strength(coax.turned.words)
+  claim @strength(coax.turned.words)
+    == if coax.earns_peanut {
+      if had == 0 { 75 } else { min(had + 50, 100) }
+    } else {
+      if had == 0 { min((old self).strength(coax.stray().words), 20) } else { had }
+    }
+
+  // The keeper is never left with more strays, or with a weaker phrase from home.
+  claim @memories.count(memory => not memory.is_own)
+    <= (old @memories).count(memory => not memory.is_own)
+  claim every memory in old @memories {
+    if memory.is_own { @strength(memory.saying.phrase.words) >= memory.strength }
+  }
+
   at = @memories.find_where(
     memory => not memory.is_own and memory.saying.phrase.sounds_like(coax.stray())
   ) else panic("a bird keeps its strays from the morning until its lesson")

@@ -183,9 +183,21 @@ pub fn find_joint(first: Phrase, second: Phrase, edit rng: Rng) -> Joint? {
   Joint { leave, enter }
 }
 
+pub spec fn is_earliest(first: Phrase, second: Phrase, joint: Joint) -> Bool {
+  is_joint(first, second, joint) and every other: Joint {
+    if is_joint(first, second, other) {
+      joint.leave < other.leave or (joint.leave == other.leave and joint.enter <= other.enter)
+    }
+  }
+}
+
 // The first of those places in `first`, and then in `second`.
 pub fn earliest_joint(first: Phrase, second: Phrase) -> Joint? {
-  claim if result is some(joint) { is_joint(first, second, joint) }
+  claim if result is some(joint) {
+    is_earliest(first, second, joint)
+  } else {
+    every joint: Joint { not is_joint(first, second, joint) }
+  }
 
   if second.words.is_empty() { return none }
   entries = second.words[..second.words.size - 1]

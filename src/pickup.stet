@@ -28,7 +28,7 @@ pub data Verdict {
 // All that the bird said, in order.
 pub fn Verdict.recital(self) -> List<Phrase> { @reactions.map(((said, _)) => said) }
 
-spec fn includes(phrases: [Phrase], wanted: Phrase) -> Bool {
+pub spec fn includes(phrases: [Phrase], wanted: Phrase) -> Bool {
   any other in phrases { other.words == wanted.words }
 }
 
@@ -42,6 +42,13 @@ pub fn judge(expected: Expectations, recital: [Phrase]) -> Verdict {
   claim result.reactions.size == recital.size
   claim every at, said in recital {
     result.reactions[at].0 == said and is_fair(expected, said, result.reactions[at].1)
+  }
+
+  // Until a stray has been said, each reaction is just the one that the keeper was told of.
+  claim every at, said in recital {
+    if every i in 0..at { includes(expected.vocabulary, recital[i]) } {
+      result.reactions[at].1 == foresee(expected, said)
+    }
   }
 
   // The owner misses exactly the phrases from home that weren't said.
@@ -97,7 +104,7 @@ spec fn is_polite(expected: Expectations, said: Phrase) -> Bool {
   every word in expected.sore_words { not is_heard_in(said, word) }
 }
 
-spec fn grants_wish(expected: Expectations, said: Phrase) -> Bool {
+pub spec fn grants_wish(expected: Expectations, said: Phrase) -> Bool {
   expected.wish is some(word)
     and is_heard_in(said, word)
     and is_polite(expected, said)
@@ -118,6 +125,8 @@ spec fn score_of(reactions: [(Phrase, Reaction)]) -> Int {
 
 // How the owner would take the phrase at pickup, if the bird recited no other stray.
 pub fn foresee(expected: Expectations, said: Phrase) -> Reaction {
+  claim is_fair(expected, said, result) and (result is :delighted) == grants_wish(expected, said)
+
   react(expected, expected.wish, said)
 }
 
