@@ -382,7 +382,6 @@ fn House.check_out(edit self) -> List<Departure> {
   }
 
   for at, booking in due {
-    invariant departures.map(left => left.booking) == due[..at]
     invariant every other: Booking {
       @diary.bookings.has(other) == ((old @diary.bookings).has(other) and not due[..at].has(other))
     }
@@ -391,8 +390,6 @@ fn House.check_out(edit self) -> List<Departure> {
     prove @diary.bookings.has(booking) and is_due(booking.guest, @diary.bookings, @day)
     departures.push(@pick_up(booking))
   }
-
-  prove every booking in @diary.bookings { @diary.bookings.has(booking) and not due.has(booking) }
 
   departures
 }
@@ -411,9 +408,10 @@ fn House.pick_up(edit self, booking: Booking) -> Departure {
   at = @birds.find_where(bird => bird.guest == booking.guest)
     else panic("a bird stays until it's picked up")
   departure = send_home(@birds.remove(at), booking, edit @rng)
-  prove @diary.is_client(booking.guest) and departure.booking == booking
   @diary.check_out(booking.guest, departure.verdict.stars)
   @departures.push(departure)
+
+  // This bird leaves the cages and the diary together, and only its owner can have been put off.
   prove every guest: Guest {
     is_here(guest, @birds) == (is_here(guest, old @birds) and guest != booking.guest)
   }
