@@ -1,7 +1,11 @@
 # Notes
 
 ## Open questions
-None.
+- **Should an admirer call a catchphrase whose words it has never heard?** The goodbye ticket has it
+  call, but rule 1, from SPEC.md, forbids that. It happens when a bird admires a new roommate on
+  sight, or the catchphrase never came up. Rule 1 is kept, so that bird gets the "watches" line.
+- **Do roommates hear a recital or a goodbye?** They never have heard a recital, so neither counts
+  toward the words that a bird can call. If they did count, fewer admirers would only watch.
 
 ## Rules that must always hold
 1. Every word a bird says traces back to something it arrived knowing or could hear.
@@ -20,6 +24,9 @@ None.
 10. A coax never adds to its pupil's count of strays, or weakens another phrase.
 11. What the keeper is told of an owner is how they'd react at pickup to that phrase with no other
     stray.
+12. At a pickup, each bird that's staying on, is uncovered, is in the departing bird's room and
+    admires it gets just one goodbye line, and no other bird gets one.
+13. Goodbyes change nothing else in the season.
 
 ## Other rules
 The game's `rules` and `help` commands give the rest.
@@ -35,8 +42,8 @@ The game's `rules` and `help` commands give the rest.
 - Even without a space, words are parted by a dash, an ellipsis, an emoji, a slash or any of
   `, ; : ! ?`. But "sea-dog", "sea's", "H.M.S.", "1,000" and "9:30" are one word each to a bird,
   which doesn't splice "sea-dog" or "sea's" with "sea".
-- An offended owner names the first of their own sore words that the phrase has. Offense outweighs a
-  wish in the same phrase.
+- An offended owner names the sore word that comes earliest in the phrase, whatever its place on
+  their own list. Offense outweighs a wish in the same phrase.
 - A lesson may be of any length and in any script, but can't be blank or have control characters.
 - Each source of a splice adds at least one word besides the shared one.
 - Orders take effect when the day is played, and can be changed until then. Cages, covers and toys
@@ -70,6 +77,13 @@ The game's `rules` and `help` commands give the rest.
 - A bird's name may be shortened to any start that fits only one bird in the house.
 - An arrival gets the first free cage. Pickup is in the evening, after the day's chatter, and a
   covered bird recites like any other.
+- Goodbyes follow the line with the stars and the tip, in order of cage. They go by the rooms,
+  covers, toys, moods and admiration as they stand just before `next`. The departing bird's own
+  cover makes no difference, and nor do the mirror and the puzzle.
+- An admirer calls the departing bird's first phrase from home, as `look` spells it, even if either
+  has forgotten it. It only watches if it's sulking, has the bell, or lacks a word of that phrase. It
+  has a word that it arrived knowing, or heard from any bird, lesson or the radio during this stay,
+  up to the end of that day's chatter.
 - The fee is £3 a day, whatever the recital. A recital starts at 100 points, loses 20 for a missing
   phrase, 15 for a stray and 35 for a stray with a sore word, and gains 25 for a granted wish. The
   tip is £40 for each 100 points, rounded down.
