@@ -106,6 +106,13 @@ test "a lesson is shown with how the owner would take it" {
   expect house.type_line("move lucky 2").last() == view
 }
 
+test "an owner names the sore word that comes earliest in the phrase" {
+  var house = season_after(0)
+  (lesson, named) = each(("gin damn", "gin"), ("damn gin", "damn"), ("gin-damn", "gin"))
+  expect house.type_line("teach button {lesson}").last()
+    == "  Miss Honeywell would turn purple at \"{named}\"."
+}
+
 test "an owner who made no wish would count their fond word as a stray" {
   var house = season_after(0)
   expect house.type_line("teach doom Whatever").last() == "  Kevin would count it as a stray."

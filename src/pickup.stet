@@ -136,7 +136,7 @@ fn react(expected: Expectations, wish: Word?, said: Phrase) -> Reaction {
   if wish is some(word) and listen_for([word], said) is not none { :delighted } else { :puzzled }
 }
 
-// Returns the first of these words that the owner hears in the phrase.
+// Of these words, returns the one that the owner hears earliest in the phrase.
 fn listen_for(wanted: [Word], said: Phrase) -> Word? {
   claim if result is some(word) {
     wanted.has(word) and is_heard_in(said, word)
