@@ -1,5 +1,5 @@
 // What one bird remembers. Words get in only by `Mind.new`, `Mind.hear` and `Mind.turn`, and out
-// only by `Mind.speak` and `Mind.recite`.
+// only by `Mind.speak` and `Mind.recite`, or in a goodbye that `Mind.has_words_for` allows.
 import random { Rng }
 import ./cast { Guest }
 import ./lesson { Coax }
@@ -98,6 +98,11 @@ pub fn Mind.knows(self, wanted: Phrase) -> Bool {
   claim result == @has_phrase(wanted.words)
 
   @position_of(wanted) is not none
+}
+
+// It arrived knowing each word or has heard it, whether or not it knows the phrase.
+pub fn Mind.has_words_for(self, wanted: Phrase) -> Bool {
+  wanted.words.all(word => @heard.has(word) or @arrived_with.any(own => own.words.has(word)))
 }
 
 // This is 0 for a phrase that the bird doesn't know.
