@@ -6,6 +6,7 @@ import ./chatter { Remark }
 import ./chatter_rules { has_listened, has_spent_day, is_possible }
 import ./diary { Booking, Diary }
 import ./fittings { Cage, Room, Toy, cage_count, room_of }
+import ./goodbye { Goodbye }
 import ./lesson { Coax, Lesson }
 import ./mind { Memory }
 import ./phrase { Phrase }
@@ -90,6 +91,7 @@ pub data DayReport {
   day: Int,
   remarks: List<Remark>,
   departures: List<Departure>,
+  goodbyes: Map<Guest, List<Goodbye>>,  // These are said to each bird that goes home.
   forgotten: List<(Guest, Memory)>,
   new_booking: Booking?,
 }
@@ -240,6 +242,7 @@ pub fn House.play_day(edit self) -> DayReport {
   prove every bird in @birds { company.get(bird.guest) == chatter.company_of(bird, @birds) }
   remarks = chatter.talk(edit @birds, day, edit @rng)
   spec evening = @birds
+  goodbyes = @goodbyes()
   departures = @check_out()
   prove every left in departures { is_honest(left, old @birds, remarks) }
   spec stayers = @birds
@@ -280,7 +283,19 @@ pub fn House.play_day(edit self) -> DayReport {
 
   @day += 1
   check_in(edit @birds, @diary, @day)
-  DayReport { day, remarks, departures, forgotten, new_booking }
+  DayReport { day, remarks, departures, goodbyes, forgotten, new_booking }
+}
+
+// The day's talk changes only minds, so the rooms, covers, toys, moods and admiration are still the
+// morning's.
+fn House.goodbyes(self) -> Map<Guest, List<Goodbye>> {
+  leaving = @diary.bookings.filter(booking => booking.leaves == @day).map(booking => booking.guest)
+  var goodbyes = Map<Guest, List<Goodbye>>()
+  for bird in @birds {
+    if leaving.has(bird.guest) { goodbyes[bird.guest] = goodbye.to(bird, @birds, leaving) }
+  }
+
+  goodbyes
 }
 
 // Puts each bird to sleep, given its company that day. Returns what they have forgotten.

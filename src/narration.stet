@@ -5,6 +5,7 @@ import ./cast { Guest }
 import ./chatter { Remark }
 import ./diary { Booking }
 import ./fittings { Room }
+import ./goodbye { Goodbye }
 import ./house { DayReport, Departure }
 import ./lesson { Coax }
 import ./pickup { Reaction }
@@ -19,7 +20,12 @@ pub fn day(report: DayReport) -> List<Text> {
   }
 
   if report.remarks.is_empty() { lines.push("Not a peep all day.") }
-  for departure in report.departures { lines += pickup_scene(departure) }
+  for departure in report.departures {
+    guest = departure.booking.guest
+    lines += pickup_scene(departure)
+    for goodbye in report.goodbyes[guest] { lines.push(goodbye_line(goodbye, guest)) }
+  }
+
   if not report.forgotten.is_empty() { lines += ["", "Overnight"] }
   for (guest, memory) in report.forgotten {
     lost = if memory.is_own { "forgets a phrase from home:" } else { "drops" }
@@ -112,6 +118,12 @@ fn reaction_words(reaction: Reaction, turn: Size) -> Text {
     :puzzled => ["frowns.", "gives you a long look.", "asks where that came from."][turn % 3]
     :scandalized(word) => "turns purple at the word \"{word}\"."
   }
+}
+
+fn goodbye_line(goodbye: Goodbye, idol: Guest) -> Text {
+  admirer = goodbye.admirer.called
+  call = goodbye.call else return "    {admirer} watches {idol.called} go."
+  "    {admirer} calls after {idol.called}: {call.quoted()}"
 }
 
 pub fn arrival(booking: Booking) -> List<Text> {
