@@ -12,9 +12,13 @@ type Boarder {
   home: List<Words> = [],
   knows: List<Words> = [],
   could_hear: Set<Text> = Set(),
+  catchphrase: Text,  // This is spelled as it was shown, in its quotes.
+  cage: Text = "",
   room: Text = "",
   is_covered: Bool = false,
-  idols: List<Text> = [],
+  is_quiet: Bool = false,    // It's sulking or has the bell.
+  idols: List<Text> = [],    // These are in its earshot.
+  admired: List<Text> = [],  // These may be anywhere.
   lesson: Words = [],
   coax: (Words, Words)? = none,  // These are the stray and the result that were last shown.
 }
@@ -28,6 +32,7 @@ pub type Audit {
   recital: List<Words> = [],
   missed: List<Words> = [],
   points: Int = 0,
+  goodbyes_due: List<Text> = [],  // These have to be the next lines.
   takings: Int = 0,
   bills: List<Text> = [],  // These are the ends of the rows that the books have yet to show.
   reputation: Int = 30,    // This is in tenths of a star.
@@ -40,6 +45,9 @@ pub type Audit {
   pub readonly wishes: Int = 0,
   pub readonly coaxes: Int = 0,
   pub readonly coax_peanuts: Int = 0,
+  pub readonly calls: Int = 0,
+  pub readonly quiet_watches: Int = 0,
+  pub readonly wordless_watches: Int = 0,
 }
 
 type Part = morning | arrival | chatter | pickup | night | books
@@ -48,6 +56,7 @@ type Part = morning | arrival | chatter | pickup | night | books
 pub fn audit(transcript: Str) -> Audit {
   var audit = Audit {}
   for line in unwrapped(transcript) { audit.read_line(line) }
+  expect audit.goodbyes_due.is_empty()
   audit
 }
 
@@ -91,6 +100,12 @@ fn Audit.boarder(self, name: Str) -> edit Boarder {
 }
 
 fn Audit.read_line(edit self, line: Str) {
+  if not @goodbyes_due.is_empty() {
+    expect line == @goodbyes_due.remove(0)
+    return
+  }
+
+  expect not (line.contains(" calls after ") or line.contains(" watches "))
   if line == "=== The books ===" {
     @part = :books
   } else if line.starts_with("=== Day ") {
@@ -135,7 +150,8 @@ fn Audit.read_call(edit self, line: Str) {
 }
 
 fn Audit.admit(edit self) {
-  home = @arrival.filter(line => line.starts_with("    \"")).map(line => first_quote(line))
+  sayings = @arrival.filter(line => line.starts_with("    \""))
+  home = sayings.map(line => first_quote(line))
   story = @arrival.map(line => copy line.trim()).join(" ")
   name = between(story, ", leaves ", " ")
   leaves = number_between(story, "until day ", ".")
@@ -151,6 +167,7 @@ fn Audit.admit(edit self) {
     wish: story.cut_text("Would love").1.map(rest => first_quote(rest)[0]),
     home,
     knows: home,
+    catchphrase: sayings[0].trim(),
   }
 
   @part = :morning
@@ -164,9 +181,14 @@ fn Audit.read_morning(edit self, line: Str) {
     expect @promised.all((_, dates) => dates.0 > @day)
     expect @boarders.all((_, boarder) => boarder.leaves >= @day)
   } else if cells is [_, "parlor" | "kitchen" | "attic", name, ..] and name != "-" {
+    admired =
+      @boarders.keys().filter(other => cells[3..].any(cell => cell.trim_suffix("!") == other))
     edit boarder = @boarder(name)
+    boarder.cage = cells[0]
     boarder.room = cells[1]
     boarder.is_covered = cells.has("covered")
+    boarder.is_quiet = cells.has("SULKING") or cells.has("bell")
+    boarder.admired = admired
     boarder.idols = cells.filter_map(cell => cell.strip_suffix("!")).map(idol => copy idol)
     strays = Set.of(boarder.knows.filter(known => not boarder.home.has(known)))
     expect cells[if cells[3] == "TONIGHT" { 5 } else { 6 }] == "{strays.size}"
@@ -220,11 +242,12 @@ fn Boarder.view_of(self, said: Words) -> Text {
 
 fn Boarder.is_awake_in(self, room: Str) -> Bool { @room == room and not @is_covered }
 
-fn Boarder.check_says(self, said: Words) {
-  for word in said {
-    expect @could_hear.has(word) or @home.any(own => own.has(word))
-  }
+fn Boarder.has_word(self, word: Str) -> Bool {
+  @could_hear.has(word) or @home.any(own => own.has(word))
+}
 
+fn Boarder.check_says(self, said: Words) {
+  for word in said { expect @has_word(word) }
   expect @knows.has(said)
 }
 
@@ -347,6 +370,24 @@ fn Audit.read_bill(edit self, line: Str) {
   @takings += fee + tip
   @bills.push(" {"*".repeat(stars)} £{fee} £{tip}")
   @pickups += 1
+  @await_goodbyes(boarder)
+}
+
+fn Audit.await_goodbyes(edit self, idol: Boarder) {
+  for name in @boarders.keys().sorted_by(name => @boarders[name].cage[..]) {
+    bird = @boarders[name]
+    if bird.leaves == @day or not bird.is_awake_in(idol.room) or not bird.admired.has(@subject) {
+      continue
+    }
+
+    if not bird.is_quiet and idol.home[0].all(word => bird.has_word(word)) {
+      @goodbyes_due.push("    {name} calls after {@subject}: {idol.catchphrase}")
+      @calls += 1
+    } else {
+      @goodbyes_due.push("    {name} watches {@subject} go.")
+      if bird.is_quiet { @quiet_watches += 1 } else { @wordless_watches += 1 }
+    }
+  }
 }
 
 fn Audit.read_books(edit self, line: Str) {

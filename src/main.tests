@@ -75,6 +75,17 @@ test "a whole season's transcript keeps the rules" with scenarios {
   })
 }
 
+test "transcripts with every kind of goodbye keep the rules" with scenarios {
+  with_game(() => {
+    found = [40, 41, 42, 43].map(
+      seed => audit(run_command("--seed {seed}", input: careless_season(seed)).stdout)
+    )
+    expect found.any(season => season.calls > 0)
+    expect found.any(season => season.quiet_watches > 0)
+    expect found.any(season => season.wordless_watches > 0)
+  })
+}
+
 test "a transcript in which a wish is granted keeps the rules" with scenarios {
   with_game(() => {
     last_days =
