@@ -216,6 +216,11 @@ pub fn rules() -> List<Text> {
       of all. Their stars make your reputation, which brings the bookings.
       """,
     """
+      After a pickup, each uncovered roommate that admires the bird and is staying on calls out its
+      catchphrase, the first of its phrases from home. One that's sulking, has the bell or hasn't heard
+      all the words only watches it go. Goodbyes change nothing.
+      """,
+    """
       An owner hears a word that they wish for or can't abide only if it's a whole word, or a whole
       part of one between hyphens or apostrophes. So "rainbow's" and "rainbow-coloured" count as
       "rainbow", but "rainbows" doesn't, and "ginger" isn't "gin".

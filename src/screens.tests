@@ -98,3 +98,8 @@ test "the rules fit the screen" { expect rules().all(line => line.size <= prose.
 test "the rules say which words an owner hears" {
   expect rules().join(" ").contains("a whole part of one between hyphens or apostrophes")
 }
+
+test "the rules explain goodbyes" {
+  text = rules().join(" ")
+  expect text.contains("calls out its catchphrase") and text.contains("only watches it go")
+}
