@@ -59,7 +59,7 @@ spec fn is_only_rearranged(was: House, now: House) -> Bool {
     and every at, bird in now.birds { bird.thinks_like(was.birds[at]) }
 }
 
-spec fn are_apart(birds: [Bird]) -> Bool {
+pub spec fn are_apart(birds: [Bird]) -> Bool {
   every i, bird in birds {
     every j in 0..i { birds[j].cage != bird.cage and birds[j].guest != bird.guest }
   }
@@ -227,6 +227,16 @@ pub fn House.play_day(edit self) -> DayReport {
   claim every at, remark in result.remarks { is_possible(remark, old @birds, result.remarks[..at]) }
   claim every left in result.departures { is_honest(left, old @birds, result.remarks) }
 
+  // Each pickup's goodbyes go by the birds as they were just before the day was played.
+  spec leaving = old @leaving()
+  claim every left in result.departures {
+    any idol in old @birds {
+      idol.guest == left.booking.guest
+        and result.goodbyes.get(idol.guest) is some(goodbyes)
+        and goodbye.are_right(goodbyes, idol, old @birds, leaving, result.remarks)
+    }
+  }
+
   // The report explains how each bird that stays has changed. An arrival starts with just its own
   // vocabulary, and has heard nothing.
   claim every bird in @birds {
@@ -243,6 +253,17 @@ pub fn House.play_day(edit self) -> DayReport {
   remarks = chatter.talk(edit @birds, day, edit @rng)
   spec evening = @birds
   goodbyes = @goodbyes()
+  prove every at, idol in old @birds {
+    if leaving.has(idol.guest) {
+      goodbyes.has(idol.guest)
+        and goodbye.are_right(goodbyes[idol.guest], idol, old @birds, leaving, remarks)
+    }
+  } by {
+    if leaving.has(idol.guest) {
+      goodbye.go_by_the_morning(goodbyes[idol.guest], at, old @birds, evening, leaving, remarks)
+    }
+  }
+
   departures = @check_out()
   prove every left in departures { is_honest(left, old @birds, remarks) }
   spec stayers = @birds
@@ -286,10 +307,25 @@ pub fn House.play_day(edit self) -> DayReport {
   DayReport { day, remarks, departures, goodbyes, forgotten, new_booking }
 }
 
+fn House.leaving(self) -> List<Guest> {
+  claim every guest: Guest {
+    result.has(guest)
+      == any booking in @diary.bookings { booking.guest == guest and booking.leaves == @day }
+  }
+
+  @diary.bookings.filter(booking => booking.leaves == @day).map(booking => booking.guest)
+}
+
 // The day's talk changes only minds, so the rooms, covers, toys, moods and admiration are still the
 // morning's.
 fn House.goodbyes(self) -> Map<Guest, List<Goodbye>> {
-  leaving = @diary.bookings.filter(booking => booking.leaves == @day).map(booking => booking.guest)
+  claim every idol in @birds {
+    if @leaving().has(idol.guest) {
+      result.has(idol.guest) and goodbye.are_right(result[idol.guest], idol, @birds, @leaving(), [])
+    }
+  }
+
+  leaving = @leaving()
   var goodbyes = Map<Guest, List<Goodbye>>()
   for bird in @birds {
     if leaving.has(bird.guest) { goodbyes[bird.guest] = goodbye.to(bird, @birds, leaving) }

@@ -102,6 +102,8 @@ pub fn Mind.knows(self, wanted: Phrase) -> Bool {
 
 // It arrived knowing each word or has heard it, whether or not it knows the phrase.
 pub fn Mind.has_words_for(self, wanted: Phrase) -> Bool {
+  claim result == traces_back(wanted, @arrived_with, @heard)
+
   wanted.words.all(word => @heard.has(word) or @arrived_with.any(own => own.words.has(word)))
 }
 
