@@ -151,6 +151,11 @@ pub fn Bird.hear(edit self, sound: Sound, day: Int, edit rng: Rng) -> Response? 
     (old @mind.heard).has(word) or sound.saying.phrase.words.has(word)
   }
 
+  // In earshot, it takes in all of them, whatever toy it has.
+  claim if not old @is_covered and room_of(old @cage) == sound.room {
+    every word in sound.saying.phrase.words { @mind.heard.has(word) }
+  }
+
   // It gains no phrase from a companion that it doesn't admire.
   claim if sound.voice is :bird(speaker) and not (old self).looks_up_to(speaker) {
     result != :copies and @mind.memories.size == old @mind.memories.size

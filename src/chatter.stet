@@ -3,7 +3,7 @@ import random { Rng }
 import ./bird { Bird, Response, Sound }
 import ./cast { Guest }
 import ./chatter_rules {
-  are_different, has_fair_responses, has_listened, has_taken_in, is_possible,
+  are_different, has_fair_responses, has_listened, has_missed_nothing, has_taken_in, is_possible,
 }
 import ./fittings { room_of }
 import ./mind { Saying, Splice }
@@ -82,6 +82,7 @@ fn take_turn(edit birds: [Bird], turn: Turn, day: Int, edit rng: Rng) -> Remark?
   claim every at, bird in birds {
     if result is some(remark) {
       has_taken_in((old birds)[at], bird, remark)
+        and has_missed_nothing((old birds)[at], bird, [remark])
     } else {
       has_listened((old birds)[at], bird, [])
     }
@@ -108,6 +109,7 @@ fn speak(edit birds: [Bird], at: Size, day: Int, edit rng: Rng) -> Remark? {
   claim every i, bird in birds {
     if result is some(remark) {
       has_taken_in((old birds)[i], bird, remark)
+        and has_missed_nothing((old birds)[i], bird, [remark])
     } else {
       has_listened((old birds)[i], bird, [])
     }
@@ -140,6 +142,10 @@ fn air(edit birds: [Bird], sound: Sound, day: Int, edit rng: Rng) -> Remark {
     }
   }
 
+  claim every at, bird in birds {
+    sound.voice == :bird(bird.guest) or has_missed_nothing((old birds)[at], bird, [result])
+  }
+
   var responses = List<(Guest, Response)>()
   for edit bird in birds {
     if sound.voice == :bird(bird.guest) { continue }
@@ -168,6 +174,7 @@ pub fn company_of(bird: Bird, birds: [Bird]) -> List<Guest> {
 
 proof fn listening_adds_up(was: Bird, then: Bird, now: Bird, earlier: [Remark], next: Remark) {
   require has_listened(was, then, earlier), has_taken_in(then, now, next)
+  require has_missed_nothing(then, now, [next])
   claim has_listened(was, now, earlier + [next])
 }
 

@@ -31,6 +31,15 @@ pub spec fn traces_back(said: Phrase, bird: Bird, remarks: [Remark]) -> Bool {
   }
 }
 
+// The bird now has every word of each remark that was made in its earshot.
+pub spec fn has_missed_nothing(was: Bird, now: Bird, remarks: [Remark]) -> Bool {
+  every remark in remarks {
+    if is_in_earshot(was, remark) {
+      mind.traces_back(remark.sound.saying.phrase, now.mind.arrived_with, now.mind.heard)
+    }
+  }
+}
+
 // The remark is a coax, in which the bird lost this stray.
 pub spec fn takes_away(remark: Remark, guest: Guest, words: [Word]) -> Bool {
   coax_in(remark.responses, guest) is some(coax) and coax.stray().words == words
@@ -115,6 +124,7 @@ pub spec fn has_listened(was: Bird, now: Bird, remarks: [Remark]) -> Bool {
   now.is_kept_like(was)
     and now.mind.heard.has_all(was.mind.heard)
     and (every word in now.mind.heard { could_hear(was, word, remarks) })
+    and has_missed_nothing(was, now, remarks)
     and every words: List<Word> {
       is_learned = has_learned(was.guest, words, remarks)
       is_rewarded = got_reaction(was.guest, words, remarks)
@@ -129,7 +139,9 @@ pub spec fn has_listened(was: Bird, now: Bird, remarks: [Remark]) -> Bool {
 // How a bird has changed from one morning to the next, in a house that held these birds.
 pub spec fn has_spent_day(was: Bird, now: Bird, birds: [Bird], remarks: [Remark]) -> Bool {
   now.is_placed_like(was)
+    and now.mind.heard.has_all(was.mind.heard)
     and (every word in now.mind.heard { could_hear(was, word, remarks) })
+    and has_missed_nothing(was, now, remarks)
     and (every words: List<Word> { fares_fairly(words, was, now, remarks) })
     and every other: Guest {
       now.days_with(other)

@@ -5,7 +5,6 @@ import ./chatter { Remark }
 import ./chatter_rules { has_listened }
 import ./fittings { cage_count, room_of }
 import ./house { are_apart }
-import ./mind
 import ./phrase { Phrase }
 
 // With no `call`, the admirer only watches.
@@ -18,15 +17,14 @@ spec fn owes_goodbye(bird: Bird, idol: Bird, leaving: [Guest]) -> Bool {
     and bird.looks_up_to(idol.guest)
 }
 
-// A call is the catchphrase, in words that the bird brought or could hear by the end of these
-// remarks. It only watches if it's sulking, has the bell or lacked a word before them.
+// A bird calls the catchphrase just if it isn't sulking, hasn't the bell, and brought each word or
+// could hear it by the end of these remarks.
 spec fn is_fitting(call: Phrase?, bird: Bird, idol: Bird, remarks: [Remark]) -> Bool {
   catchphrase = idol.mind.arrived_with.first() else return call is none
-  is_quiet = bird.mood <= 3 or bird.toy == :bell
-  if call is some(said) {
-    said == catchphrase and not is_quiet and chatter_rules.traces_back(said, bird, remarks)
+  if bird.mood > 3 and bird.toy != :bell and chatter_rules.traces_back(catchphrase, bird, remarks) {
+    call == catchphrase
   } else {
-    is_quiet or not mind.traces_back(catchphrase, bird.mind.arrived_with, bird.mind.heard)
+    call is none
   }
 }
 
@@ -115,4 +113,12 @@ pub proof fn go_by_the_morning(
   require every i, bird in evening { has_listened(morning[i], bird, remarks) }
   require are_right(goodbyes, evening[at], evening, leaving, [])
   claim are_right(goodbyes, morning[at], morning, leaving, remarks)
+
+  prove every guest: Guest { cage_of(guest, morning) == cage_of(guest, evening) }
+  prove every i, bird in evening {
+    every said in goodbyes {
+      is_fitting(said.call, bird, evening[at], [])
+        == is_fitting(said.call, morning[i], morning[at], remarks)
+    }
+  }
 }

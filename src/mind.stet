@@ -154,6 +154,7 @@ pub spec fn Mind.follows(
 pub fn Mind.hear(edit self, saying: Saying, learn_from: Source?, day: Int) {
   claim @arrived_with == old @arrived_with
   claim every word in @heard { (old @heard).has(word) or saying.phrase.words.has(word) }
+  claim @heard.has_all(old @heard) and every word in saying.phrase.words { @heard.has(word) }
   claim if learn_from is none { @memories == old @memories }
   claim every words: List<Word> {
     @follows(old self, words, learn_from is not none and words == saying.phrase.words, false)
@@ -206,6 +207,7 @@ pub spec fn Mind.is_turned(self, was: Mind, words: [Word], coax: Coax) -> Bool {
 pub fn Mind.turn(edit self, coax: Coax, day: Int) {
   claim @arrived_with == old @arrived_with and @heard.has_all(old @heard)
   claim every word in @heard { (old @heard).has(word) or coax.said().words.has(word) }
+  claim every word in coax.said().words { @heard.has(word) }
 
   claim every words: List<Word> { @is_turned(old self, words, coax) }
 

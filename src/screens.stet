@@ -217,8 +217,8 @@ pub fn rules() -> List<Text> {
       """,
     """
       After a pickup, each uncovered roommate that admires the bird and is staying on calls out its
-      catchphrase, the first of its phrases from home. One that's sulking, has the bell or hasn't heard
-      all the words only watches it go. Goodbyes change nothing.
+      catchphrase, the first of its phrases from home. One that's sulking, has the bell or hadn't heard
+      all the words before the pickup only watches it go. Goodbyes change nothing.
       """,
     """
       An owner hears a word that they wish for or can't abide only if it's a whole word, or a whole
