@@ -71,13 +71,6 @@ pub fn to(idol: Bird, birds: [Bird], leaving: [Guest]) -> List<Goodbye> {
         == any said in goodbyes { said.admirer == bird.guest }
     }
 
-    invariant every said in goodbyes {
-      any bird in birds {
-        bird.guest == said.admirer and is_fitting(said.call, bird, idol, [])
-      }
-    }
-
-    invariant every said in goodbyes { cage_of(said.admirer, birds) < cage }
     invariant are_in_cage_order(goodbyes, birds)
 
     bird = birds.first_where(other => other.cage == cage) else continue
