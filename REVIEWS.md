@@ -47,3 +47,61 @@ One small bug, in where words end. None was found in the play of the game.
 - Three slips in a scratch copy left every claim proved: a wish for just the owners who made none,
   a coax's peanut given twice, and a bird matched with another's booking. README.md now says that
   those parts are only tested.
+
+## 2027-01-07, a second review, at 96cfd11
+Two small bugs, both in which spellings are the same word. None was found in the play of the game.
+The code is as it was for the review above, and that review's bug is still there.
+
+Every case uses seed 1. In both bugs, first type `next` eight times, `move button attic` and
+`toy button bell`.
+
+### Bug 1: a Turkish capital makes a different word
+- **Input.** `teach button İyi geceler`, `next`, `teach button iyi geceler`, `next`. The capital is
+  U+0130.
+- **Right answer.** That's one stray, so Miss Honeywell gives 4 stars and tips £34, as she does for
+  `Évi geceler` and `évi geceler`. NOTES.md says that phrases are compared without capitals, and
+  "İ" is the capital of "i" alone.
+- **What happened.** Button recites both spellings, and each counts as a stray. She gives 3 stars
+  and tips £28.
+- **Also seen.** On day 1, after `teach button Sana iyi günler` and `next`, `coax button 1 İyi
+  akşamlar` has no word to join at, though `coax button 1 iyi akşamlar` is accepted. "Işık" and
+  "ışık" differ too, which is less clearly wrong, since "I" is also the capital of English "i".
+
+### Bug 2: symbols such as "★" and "♪" count as part of an emoji that they touch
+- **Input.** `teach button ★🦜★`, `next`, `teach button 🦜`, `next`.
+- **Right answer.** That's one stray, for 4 stars and £34, as with `*🦜*` and `🦜`, or `★hi★` and
+  `hi`. NOTES.md says that "★" isn't an emoji, and that phrases are compared without the symbols
+  around each word.
+- **What happened.** Button recites two strays, for 3 stars and £28.
+- **Also seen.** On day 1, after `teach button Go ★🦜★ go` and `next`, `coax button 1 🦜 now` has no
+  word to join at. `Go ♪🦜♪ go` doesn't join with it either.
+
+### For the owner to decide
+1. **Should birds take every apostrophe for the same one, as owners do?** Owners hear "rainbow" in
+   `Rainbow‘s`, with U+2018, but to birds only `'` and `’` are alike. After `next` six times,
+   `teach polly Who‘s a pretty girl, then?` and `next`, Polly recites that phrase twice, and one
+   counts as a stray. Granny Moss gives 1 star and won't be back, where either other apostrophe
+   earns 3. The lesson does warn of a stray, but the two look almost the same. `Whoʼs` (U+02BC) is
+   a stray too, and "sea-dog" doesn't join with itself spelled with U+2010 or U+2011.
+2. **Should a symbol that isn't an emoji part words?** "°", "★" and "©" do, though NOTES.md doesn't
+   list them. After `teach button It is 20°C today` and `next`, `coax button 1 Vitamin C helps`
+   makes "It is 20°C helps". And `gin★now` offends Miss Honeywell.
+3. **Should "any script" cover these?** Hebrew with an invisible right-to-left mark (U+200F), which
+   pasted text often has, gets "No parrot can pronounce a control character." Braille, such as
+   `⠓⠑⠇⠇⠕`, gets "A phrase needs at least one word."
+4. **Should `trace` list strays in the order of `look`?** It lists them as learned, without numbers.
+   After `next` five times, the first in `trace doom` is "I am sorry for your loss.", which `coax`
+   knows as number 3.
+
+### What was tried
+- 400 seasons with 81,540 random orders, many of them changed or undone. Each reply, refusal and
+  table agreed with a separate model of cages, covers, toys and lesson limits. A twin game that got
+  only each morning's net orders, in another order and with no looks, printed the same days.
+- 400 seasons with a careful keeper, since random play hardly ever fills the house or brings a bird
+  back. They had 1,425 mornings with eight birds, and 1,273 return stays. Each return started afresh,
+  no owner who was put off came back, and the closing books matched the bills.
+- A terminal and a live pipe, with CR LF, a byte-order mark, a character split between two writes,
+  no last newline, Ctrl-D, an arrow key, and a stop and resume. All were handled, and a full disk
+  gives an error. The terminal itself cuts a line at about 4 KB, so a longer lesson needs a pipe.
+- Fifteen kinds of lesson with 50,000 bare marks, emoji, flags, accents, joiners or repeats of one
+  word. The slowest season took 1.2 s. About 40 short odd lessons and coaxes gave the cases above.
