@@ -519,3 +519,61 @@ test "an admirer watches unless it has heard the catchphrase's words, even on th
   expect taught.next_goodbyes()
     == [[], [`    Doom calls after Aspirin: "This will only hurt a little."`]]
 }
+
+test "an owner hears a wish that a mark or an emoji ties to the next word" {
+  lesson = each(
+    "Rainbow‼\u{fe0f}Yay",
+    "Rainbow\u{2012}Yay",
+    "Rainbow\u{2e3a}Yay",
+    "Rainbow(s)",
+    `"Rainbow"-coloured socks`,
+    "Rainbow\u{60c}yay",
+  )
+
+  expect honeywell_on(lesson).1
+    == "4 stars. Miss Honeywell pays £30, tips £36 and would book again."
+}
+
+test "one full stop by itself doesn't part words" {
+  expect honeywell_on("Rainbow.Yay").1
+    == "2 stars. Miss Honeywell pays £30, tips £20 and won't be back."
+  expect view_of("teach button {each("ginger", "g.i.n.")}")
+    == "Miss Honeywell would count it as a stray."
+}
+
+// What the keeper is told of the owner, for an order on the first day.
+fn view_of(order: Str) -> Text {
+  var house = House(1)
+  house.type_line(order).last()?.trim() else ""
+}
+
+const purple_at_gin = `Miss Honeywell would turn purple at "gin".`
+
+test "a mark or an emoji between words hides neither a sore word nor a phrase from home" {
+  lesson = each(
+    "Gin&tonic",
+    "gin+tonic",
+    "gin‼\u{fe0f}now",
+    "gin\u{2139}\u{fe0f}now",
+    "gin#\u{fe0f}\u{20e3}now",
+  )
+
+  expect view_of("teach button {lesson}") == purple_at_gin
+  expect view_of("teach doom I hate‼\u{fe0f}this house") == "Kevin would know it from home."
+}
+
+// Teaches Button a stray on the first day and coaxes it on the second. Returns what it will turn
+// into, or else the refusal.
+fn coaxed(stray: Str, said: Str) -> Text {
+  var house = season_after(0, ["teach button {stray}", "next"])
+  reply = house.type_line("coax button 1 {said}")
+  reply.get(2)?.strip_prefix("  It will turn \"{stray}\" into ") else reply[0]
+}
+
+const no_joint = "Those two have no word to join at."
+
+test "a coax joins at a word in Chinese quotation marks, but not inside a compound or a number" {
+  expect coaxed("我爱「大海」啊", "大海，真美") == `"我爱「大海，真美"`
+  expect coaxed("Old sea-dog Sam", "sea ahoy") == no_joint
+  expect coaxed("Pay 1,000 now", "000 more") == no_joint
+}
