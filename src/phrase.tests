@@ -196,6 +196,88 @@ test "every emoji is a word by itself, and no other punctuation or symbol is" {
   for mark in chars_with("Emoji_Presentation") { expect known("{mark}").words == ["{mark}"] }
 }
 
+// Every emoji, as a keyboard sends it.
+fn every_emoji() -> List<Text> {
+  chars_with("Emoji").map(c => if c <= '9' { "{c}\u{fe0f}\u{20e3}" } else { "{c}\u{fe0f}" })
+}
+
+fn every_mark() -> List<Text> { (chars_with("P") + chars_with("S")).map(c => "{c}") }
+
+const hyphens: List<Text> = ["-", "\u{2010}", "\u{2011}"]
+const apostrophes: List<Text> = ["'", "\u{2019}", "\u{2018}", "\u{2bc}"]
+
+// The only marks that may stand inside a word.
+fn is_inner(marks: Text) -> Bool { hyphens.has(marks) or apostrophes.has(marks) or marks == "." }
+fn is_inner_in_number(marks: Text) -> Bool { is_inner(marks) or marks is "," | ":" | "/" }
+
+fn expect_words(left: Text, marks: Str, right: Text, is_one_word: Bool) {
+  line = "{left}{marks}{right}"
+  said = known(line)
+  expect said.quoted() == "\"{line}\""
+  if is_one_word { expect said.words.size == 1 } else { expect said.words == [left, right] }
+}
+
+test "every mark and emoji parts words, but for the few that stand inside one" {
+  set_time_limit(120s)
+  for mark in every_mark() + every_emoji() {
+    expect_words("a", mark, "b", is_inner(mark))
+    expect_words("1", mark, "2", is_inner_in_number(mark))
+  }
+}
+
+table Edge     | typed: Str | is_digit: Bool {
+  letter       | "a"        | false
+  accented     | "é"        | false
+  chinese      | "海"       | false
+  digit        | "7"        | true
+  arabic_digit | "\u{663}"  | true
+}
+
+// What may stand between letters or digits, and what a reader sees of it.
+table Between | typed: Str          | seen: Str {
+  hyphen      | "-"                 | "-"
+  no_break    | "\u{2011}"          | "-"
+  apostrophe  | "’"                 | "'"
+  stop        | "."                 | "."
+  comma       | ","                 | ","
+  colon       | ":"                 | ":"
+  slash       | "/"                 | "/"
+  bracket     | "("                 | "("
+  star        | "★"                 | "★"
+  parrot      | "🦜"                | "🦜"
+  skin_tone   | "🏽"                | "🏽"
+  information | "\u{2139}\u{fe0f}"  | "\u{2139}"
+  keycap      | "1\u{fe0f}\u{20e3}" | "1\u{20e3}"
+  zero_width  | "\u{200b}"          | ""
+  soft_hyphen | "\u{ad}"            | ""
+}
+
+fn expect_run(left: Edge, run: [Between], right: Edge) {
+  seen = run.map(mark => copy mark.seen).join("")
+  is_inside = if left.is_digit and right.is_digit {
+    is_inner_in_number(seen)
+  } else {
+    is_inner(seen)
+  }
+
+  marks = run.map(mark => copy mark.typed).join("")
+  expect_words(left.typed, marks, right.typed, is_inside or seen.is_empty())
+}
+
+test "a mark stands inside a word only by itself" (left: Edge, run: [Between], right: Edge) {
+  expect_run(left, run, right)
+}
+
+test "every pair of marks parts words, unless one is invisible" {
+  for left in Edge.all {
+    for right in Edge.all {
+      for first in Between.all {
+        for second in Between.all { expect_run(left, [first, second], right) }
+      }
+    }
+  }
+}
+
 test "Chinese and Thai are parted only at spaces and punctuation" {
   expect known("我爱大海，大海爱我").words == ["我爱大海", "大海爱我"]
   expect known("ฉันรักทะเล มาก").words == ["ฉันรักทะเล", "มาก"]

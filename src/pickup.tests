@@ -63,7 +63,7 @@ table Link     | typed: Str | is_break: Bool {
   nothing      | ""         | false
   soft_hyphen  | "\u{ad}"   | false
   stop         | "."        | false
-  underscore   | "_"        | false
+  underscore   | "_"        | true
 }
 
 test "an owner hears whole words and whole parts, and nothing else" (pieces: [(Stem, Link)]) {
