@@ -39,9 +39,10 @@ The game's `rules` and `help` commands give the rest.
   Everyday type that's also on that list, such as "#", "©", "‼" or "↔", is a word only in its emoji
   form, as in "‼️".
 - A splice prints its first source's bare marks up to the shared word, and its second's after it.
-- Even without a space, words are parted by a dash, an ellipsis, an emoji, a slash or any of
-  `, ; : ! ?`. But "sea-dog", "sea's", "H.M.S.", "1,000" and "9:30" are one word each to a bird,
-  which doesn't splice "sea-dog" or "sea's" with "sea".
+- The full stop, comma, colon and slash that can stand inside a word are just `. , : /`, so "。" and
+  "，" always part words. The digits around one may be in any script. An invisible character parts
+  nothing, and a mark beside one is still by itself.
+- A bird doesn't splice "sea-dog" or "sea's" with "sea".
 - An offended owner names the sore word that comes earliest in the phrase, whatever its place on
   their own list. Offense outweighs a wish in the same phrase.
 - A lesson may be of any length and in any script, but can't be blank or have control characters.

@@ -59,40 +59,65 @@ fn without_quotes(text: Str) -> Str {
 }
 
 fn is_visible(c: Char) -> Bool { not (c.is_space() or unicode.is_default_ignorable(c)) }
-fn is_spoken(c: Char) -> Bool { is_visible(c) and not unicode.is_punctuation_or_symbol(c) }
+fn is_mark(c: Char) -> Bool { unicode.is_punctuation_or_symbol(c) }
 fn is_picture(c: Char) -> Bool { unicode.category(c) == :other_symbol }
+
+// A letter or a digit, unless it's drawn as an emoji, as in ℹ️ or a keycap.
+fn is_spoken(c: Char, character: Str) -> Bool {
+  is_visible(c) and not is_mark(c) and not is_emoji(c, character)
+}
 
 // The first and last code point of each range.
 const emoji_ranges: List<Int> = unicode.property_ranges("Emoji") else panic("Unicode lists emoji")
 
 // `c` is the character's first code point. Those before U+2300, such as #, © and ‼, are everyday
-// type unless the rest of the character asks for an emoji or a keycap.
+// type unless the rest of the character asks for an emoji or a keycap. A digit needs the keycap.
 fn is_emoji(c: Char, character: Str) -> Bool {
-  (c >= '\u{2300}' or character.contains("\u{fe0f}") or character.contains("\u{20e3}"))
-    and emoji_ranges.chunks(2).any(range => range[0] <= Int(c) <= range[1])
+  asks_for_emoji = character.contains("\u{fe0f}") and not c.is_digit()
+  if not (c >= '\u{2300}' or asks_for_emoji or character.contains("\u{20e3}")) { return false }
+
+  at = emoji_ranges.partition_point(code => code < Int(c))
+  at % 2 == 1 or emoji_ranges.get(at) == Int(c)
 }
 
 // These are invisible, but they tell the flags of England, Scotland and Wales apart.
 fn is_flag_tag(c: Char) -> Bool { c is '\u{e0020}'..='\u{e007f}' }
 
-const pauses = ",;:!?/–—―…，、。；：！？"
+// What a reader sees as one character each, such as a letter with its accents, or a whole emoji.
+// Unicode ties a skin tone to whatever it follows, but it's only ever part of an emoji.
+fn characters(token: Str) -> List<Str> {
+  var found = List<Str>()
+  for grapheme in unicode.graphemes(token) {
+    c = grapheme.char_list()[0]
+    (_, rest) = unicode.split_prefix_where(grapheme[c.utf8_size()..], next => not is_mark(next))
+    if rest.is_empty() or is_emoji(c, grapheme) {
+      found.push(grapheme)
+    } else {
+      found.extend([grapheme[..grapheme.size - rest.size], rest])
+    }
+  }
 
-// Whether these marks part two words even without a space. A hyphen, an apostrophe or one full stop
-// doesn't, and neither does the mark in 1,000, 9:30 or 1/2.
-fn is_pause(before: Char, marks: Str, after: Char) -> Bool {
-  if before.is_digit() and marks is "," | ":" | "/" and after.is_digit() { return false }
-  marks.contains("..")
-    or marks.contains("--")
-    or marks.char_list().any(c => pauses.contains("{c}") or is_picture(c))
+  found
+}
+
+// Whether these marks part two words even without a space. Any do, but for one hyphen, apostrophe
+// or full stop, and the mark in 1,000, 9:30 or 1/2.
+fn is_pause(before: Char, marks: [Char], after: Char) -> Bool {
+  match marks {
+    [] => false
+    [',' | ':' | '/'] => not (unicode.is_digit(before) and unicode.is_digit(after))
+    [mark] => not (is_hyphen(mark) or is_apostrophe(mark) or mark == '.')
+    else => true
+  }
 }
 
 // Makes "sea—" and "home!" of "sea—home!".
 fn split_at_pauses(token: Str) -> List<Text> {
   var pieces = List<Text>(), start = 0, at = 0
-  var last_spoken: Char? = none, marks = ""
-  for character in unicode.graphemes(token) {
+  var last_spoken: Char? = none, marks = List<Char>()
+  for character in characters(token) {
     c = character.char_list()[0]
-    if is_spoken(c) {
+    if is_spoken(c, character) {
       if last_spoken is some(before) and is_pause(before, marks, c) {
         pieces.push(token[start..at])
         start = at
@@ -100,8 +125,8 @@ fn split_at_pauses(token: Str) -> List<Text> {
 
       last_spoken = c
       marks.clear()
-    } else {
-      marks.add(character)
+    } else if is_visible(c) {
+      marks.push(c)
     }
 
     at += character.size
@@ -114,11 +139,10 @@ fn split_at_pauses(token: Str) -> List<Text> {
 // A range of bytes in a token.
 data Span { start: Size, end: Size }
 
-// Goes from the first character that fits to the last. A character is what a reader sees as one,
-// such as a whole emoji, and `fits` is given its first code point too.
+// Goes from the first character that fits to the last. `fits` is given its first code point too.
 fn find_span(token: Str, fits: fn(Char, Str) -> Bool) -> Span? {
   var span: Span? = none, at = 0
-  for character in unicode.graphemes(token) {
+  for character in characters(token) {
     if fits(character.char_list()[0], character) {
       span = Span { start: span?.start else at, end: at + character.size }
     }
@@ -133,7 +157,7 @@ fn find_span(token: Str, fits: fn(Char, Str) -> Bool) -> Span? {
 // emoji. Beside a picture such as 🦜, an emoji such as ‼️ is just punctuation.
 fn find_word(written: Str) -> Span? {
   token = written.cut(' ').0
-  if find_span(token, (c, _) => is_spoken(c)) is some(word) { return word }
+  if find_span(token, is_spoken) is some(word) { return word }
 
   emoji = find_span(token, (c, character) => is_picture(c) and is_emoji(c, character))
   if emoji is none { find_span(token, is_emoji) } else { find_span(token, (c, _) => is_picture(c)) }

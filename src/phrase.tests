@@ -287,6 +287,10 @@ test "a number keeps its commas and colons" {
   expect known("1,000 at 9:30,sharp,2").words == ["1,000", "at", "9:30", "sharp", "2"]
 }
 
+test "a digit is an emoji only on a keycap" {
+  expect known("a1\u{fe0f}b 2\u{fe0f}\u{20e3}").words == ["a1b", "2\u{20e3}"]
+}
+
 test "a phrase is printed as it was typed, in one pair of quotes" {
   expect known("Hello,  Sailor!").quoted() == `"Hello, Sailor!"`
   expect known(`"Hello, Sailor!"`).quoted() == `"Hello, Sailor!"`
