@@ -577,3 +577,21 @@ test "a coax joins at a word in Chinese quotation marks, but not inside a compou
   expect coaxed("Old sea-dog Sam", "sea ahoy") == no_joint
   expect coaxed("Pay 1,000 now", "000 more") == no_joint
 }
+
+test "a phrase from home is known with any apostrophe" {
+  apostrophe = each("'", "\u{2019}", "\u{2018}", "\u{2bc}", "\u{b4}", "`")
+  var house = season_after(6)
+  expect house.type_line("teach polly Who{apostrophe}s a pretty girl, then?").last()
+    == "  Granny Moss would know it from home."
+  expect house.next_story()
+    .contains("3 stars. Granny Moss pays £21, tips £28 and would book again.")
+  expect view_of("teach button gin{apostrophe}s") == purple_at_gin
+}
+
+test "an apostrophe that Unicode calls a letter is no word" {
+  expect view_of("teach button \u{2bc}") == "A phrase needs at least one word."
+}
+
+test "a coax joins at a compound, whichever hyphen it has" {
+  expect coaxed("Old sea-dog Sam", "sea\u{2011}dog ahoy") == `"Old sea-dog ahoy"`
+}
