@@ -204,7 +204,7 @@ fn every_emoji() -> List<Text> {
 fn every_mark() -> List<Text> { (chars_with("P") + chars_with("S")).map(c => "{c}") }
 
 const hyphens: List<Text> = ["-", "\u{2010}", "\u{2011}"]
-const apostrophes: List<Text> = ["'", "\u{2019}", "\u{2018}", "\u{2bc}"]
+const apostrophes: List<Text> = ["'", "\u{2019}", "\u{2018}", "\u{2bc}", "\u{b4}", "`"]
 
 // The only marks that may stand inside a word.
 fn is_inner(marks: Text) -> Bool { hyphens.has(marks) or apostrophes.has(marks) or marks == "." }
@@ -276,6 +276,35 @@ test "every pair of marks parts words, unless one is invisible" {
       }
     }
   }
+}
+
+type ApostropheAt = Int where 0 <= it < 6
+type HyphenAt = Int where 0 <= it < 3
+type Key = letter | digit | parrot | stop | space | apostrophe(ApostropheAt) | hyphen(HyphenAt)
+
+// If `is_plain`, every apostrophe and hyphen is the ASCII one.
+fn keyed(keys: [Key], is_plain: Bool) -> Text {
+  typed: List<Text> = keys.map(key => match key {
+    :letter => "a"
+    :digit => "1"
+    :parrot => "🦜"
+    :stop => "."
+    :space => " "
+    :apostrophe(at) => apostrophes[if is_plain { 0 } else { at }]
+    :hyphen(at) => hyphens[if is_plain { 0 } else { at }]
+  })
+
+  typed.join("")
+}
+
+test "the kind of apostrophe or hyphen makes no difference, wherever it stands" (keys: [Key]) {
+  line = "so {keyed(keys, is_plain: false)}"
+  expect known(line).sounds_like(known("so {keyed(keys, is_plain: true)}"))
+  expect known(line).quoted() == "\"{line.words().list().join(" ")}\""
+}
+
+test "an apostrophe isn't a hyphen, and neither is left out of a word" {
+  expect known("we{each(apostrophes)}re re{each(hyphens)}sign").words == ["we're", "re-sign"]
 }
 
 test "Chinese and Thai are parted only at spaces and punctuation" {

@@ -60,6 +60,8 @@ table Link     | typed: Str | is_break: Bool {
   curly        | "’"        | true
   curly_open   | "‘"        | true
   curly_letter | "\u{2bc}"  | true
+  acute        | "\u{b4}"   | true
+  backtick     | "`"        | true
   nothing      | ""         | false
   soft_hyphen  | "\u{ad}"   | false
   stop         | "."        | false
