@@ -2,7 +2,8 @@
 import random { Rng }
 import unicode
 
-// A word as a bird hears it, with no capitals and no punctuation around it.
+// A word as a bird hears it, with no capitals, no punctuation around it, and only plain apostrophes
+// and hyphens inside it.
 pub type Word = Text
 
 // A bare mark is punctuation or a symbol that stands alone. It's printed, but isn't a word.
@@ -59,8 +60,17 @@ fn without_quotes(text: Str) -> Str {
 }
 
 fn is_visible(c: Char) -> Bool { not (c.is_space() or unicode.is_default_ignorable(c)) }
-fn is_mark(c: Char) -> Bool { unicode.is_punctuation_or_symbol(c) }
 fn is_picture(c: Char) -> Bool { unicode.category(c) == :other_symbol }
+
+// There's one apostrophe and one hyphen, however each is typed.
+table plain(c: Char) -> Char {
+  '\u{2018}' or '\u{2019}' or '\u{2bc}' or '\u{b4}' or '`' => '\''
+  '\u{2010}' or '\u{2011}' => '-'
+  else                     => c
+}
+
+// Unicode calls one of the apostrophes a letter, so this goes by the plain one.
+fn is_mark(c: Char) -> Bool { unicode.is_punctuation_or_symbol(plain(c)) }
 
 // A letter or a digit, unless it's drawn as an emoji, as in ℹ️ or a keycap.
 fn is_spoken(c: Char, character: Str) -> Bool {
@@ -106,7 +116,7 @@ fn is_pause(before: Char, marks: [Char], after: Char) -> Bool {
   match marks {
     [] => false
     [',' | ':' | '/'] => not (unicode.is_digit(before) and unicode.is_digit(after))
-    [mark] => not (is_hyphen(mark) or is_apostrophe(mark) or mark == '.')
+    ['-' | '\'' | '.'] => false
     else => true
   }
 }
@@ -126,7 +136,7 @@ fn split_at_pauses(token: Str) -> List<Text> {
       last_spoken = c
       marks.clear()
     } else if is_visible(c) {
-      marks.push(c)
+      marks.push(plain(c))
     }
 
     at += character.size
@@ -170,15 +180,14 @@ fn as_heard(token: Str) -> Word? {
     if is_visible(c) or is_flag_tag(c) { spelling.push_char(c) }
   }
 
-  unicode.name_key(spelling).replace("’", "'")
+  var heard = ""
+  for c in unicode.name_key(spelling).chars { heard.push_char(plain(c)) }
+  heard
 }
-
-fn is_hyphen(c: Char) -> Bool { c is '-' | '\u{2010}' | '\u{2011}' }
-fn is_apostrophe(c: Char) -> Bool { c is '\'' | '’' | '‘' | '\u{2bc}' }
 
 // Makes "sea", "dog" and "s" of "sea-dog's". Owners hear these, but birds don't.
 pub fn parts_of(word: Word) -> List<Word> {
-  unicode.split_where(word, c => is_hyphen(c) or is_apostrophe(c)).map(part => copy part)
+  unicode.split_where(word, c => c is '-' | '\'').map(part => copy part)
 }
 
 pub fn Phrase.sounds_like(self, other: Phrase) -> Bool { @words == other.words }
