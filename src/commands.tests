@@ -595,3 +595,19 @@ test "an apostrophe that Unicode calls a letter is no word" {
 test "a coax joins at a compound, whichever hyphen it has" {
   expect coaxed("Old sea-dog Sam", "sea\u{2011}dog ahoy") == `"Old sea-dog ahoy"`
 }
+
+test "a list of admired birds that doesn't fit goes on below" {
+  var house = House(162)
+  for line in ["next", "next", "next", "toy basil mirror", "drill basil"] {
+    _ = house.type_line(line)
+  }
+
+  expect house.type_line("house").first_items(6) == [
+    "Cage       Bird      Leaves  Firm  Strays  Notes          Admires",
+    "1 parlor   Bradshaw  day 9   4/4   0                      Basil! Biscuit!",
+    "                                                          Button Polly",
+    "2 parlor   Basil     day 9   4/4   0       mirror lesson  Bradshaw! Biscuit!",
+    "                                                          Button Polly",
+    "3 parlor   Biscuit   day 12  4/4   0                      Bradshaw! Basil!",
+  ]
+}
