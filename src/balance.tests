@@ -1,5 +1,6 @@
 // Keepers with different habits play whole seasons, to check that care is what pays.
 import ./bird { Bird }
+import ./board { expect_whole_table }
 import ./chatter
 import ./fittings { cage_count }
 import ./house { House, Order }
@@ -88,6 +89,7 @@ fn season(keeper: Keeper, seed: Int) -> House {
       }
     }
 
+    expect_whole_table(house)  // Only a careful keeper fills the house.
     _ = house.play_day()
   }
 
