@@ -60,11 +60,12 @@ pub fn audit(transcript: Str) -> Audit {
   audit
 }
 
-// Puts a remark's notes back on its own line.
+// Puts a remark's notes back on its own line, and all the birds that one admires on its row.
 fn unwrapped(transcript: Str) -> List<Text> {
   var lines = List<Text>()
   for line in transcript.replace("\n        (", " (").lines() {
-    if lines.last() is some(last) and last.contains("\" (") and not last.ends_with(")") {
+    is_in_aside = lines.last() is some(last) and last.contains("\" (") and not last.ends_with(")")
+    if is_in_aside or line.starts_with(" ".repeat(40)) {
       lines[lines.size - 1] += " {line.trim()}"
     } else {
       lines.push(line)

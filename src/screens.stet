@@ -44,7 +44,20 @@ pub fn board(house: House) -> List<Text> {
 
   lessons = house.lessons_left().with_noun("lesson", "lessons")
   summary = "Reputation {tenths(house.diary.reputation)} stars, takings £{house.takings()}"
-  table_lines(rows) + ["{summary}, {lessons} left today."]
+  wrap_last_column(table_lines(rows)) + ["{summary}, {lessons} left today."]
+}
+
+// What doesn't fit goes on below, under the last heading. This counts a byte as a column, since the
+// table of cages is all ASCII.
+fn wrap_last_column(lines: [Text]) -> List<Text> {
+  column = (lines[0].find_last(' ') else panic("the table has several headings")) + 1
+  lines.flat_map(line => {
+    if line.size <= prose.line_width { return [line] }
+
+    var wrapped = wrap(line[column..], column)
+    wrapped[0] = line[..column] + wrapped[0][column..]
+    wrapped
+  })
 }
 
 fn table_lines(rows: [List<Text>]) -> List<Text> {
