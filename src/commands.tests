@@ -611,3 +611,29 @@ test "a list of admired birds that doesn't fit goes on below" {
     "3 parlor   Biscuit   day 12  4/4   0                      Bradshaw! Basil!",
   ]
 }
+
+// Button's bill after a lesson on each of her last two days, alone and with the bell.
+fn bill_after(first: Str, second: Str) -> Text {
+  orders: List<Text> = [
+    "move button attic",
+    "toy button bell",
+    "teach button {first}",
+    "next",
+    "teach button {second}",
+  ]
+  var house = season_after(8)
+  for line in orders { _ = house.type_line(line) }
+  house.type_line("next").first_where(line => line.contains("Miss Honeywell pays"))?.trim() else ""
+}
+
+const one_stray = "4 stars. Miss Honeywell pays £30, tips £34 and would book again."
+
+test "a symbol beside an emoji doesn't make a second stray" {
+  expect bill_after(each("*🦜*", "★🦜★"), "🦜") == one_stray
+}
+
+test "a coax joins at an emoji that has marks beside it, but not at one of a run" {
+  expect coaxed("Go ★🦜★ go", "🦜 now") == `"Go ★🦜 now"`
+  expect coaxed("Go 🦜,🐶 go", "🐶 now") == `"Go 🦜,🐶 now"`
+  expect coaxed("Go 🦜🐶 go", "🐶 now") == no_joint
+}
