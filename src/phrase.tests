@@ -278,6 +278,65 @@ test "every pair of marks parts words, unless one is invisible" {
   }
 }
 
+test "a mark that isn't an emoji is no part of one, and parts two as it would two letters" {
+  set_time_limit(120s)
+  emoji = Set.of(chars_with("Emoji").map(c => "{c}"))
+  for mark in every_mark() + apostrophes {
+    if emoji.has(mark) and mark >= "\u{2300}" { continue }
+
+    expect known("{mark}🦜{mark}").words == ["🦜"]
+    expect_words("🦜", mark, "🐶", is_inner(mark))
+  }
+}
+
+test "every emoji is parted from another by a mark, and is the same word with marks around it" {
+  for emoji in every_emoji() {
+    word = known(emoji).words[0]
+    expect known("★{emoji}★").words == [word]
+    expect known("{emoji},🦜★{emoji}/{emoji}").words == [word, "🦜", word, word]
+    expect known("🦜{emoji}🦜").words.size == 1
+  }
+}
+
+table Picture | typed: Str          | heard: Str {
+  parrot      | "🦜"                | "🦜"
+  heart       | "❤\u{fe0f}"         | "❤"
+  cook        | "👩\u{200d}🍳"      | "👩🍳"
+  thumb_up    | "👍🏽"                | "👍🏽"
+  france      | "🇫🇷"                | "🇫🇷"
+  information | "\u{2139}\u{fe0f}"  | "\u{2139}"
+  keycap      | "1\u{fe0f}\u{20e3}" | "1\u{20e3}"
+}
+
+// These aren't emoji.
+table Mark   | typed: Str | seen: Str {
+  hyphen     | "\u{2010}" | "-"
+  apostrophe | "\u{2bc}"  | "'"
+  stop       | "."        | "."
+  comma      | ","        | ","
+  star       | "★"        | "★"
+  copyright  | "©"        | "©"
+  zero_width | "\u{200b}" | ""
+}
+
+type Adorned { before: List<Mark>, picture: Picture }
+
+test "a row of emoji is parted just where letters would be" (row: [Adorned], ending: [Mark]) {
+  var line = "", words = List<Word>()
+  for item in row {
+    line += item.before.map(mark => copy mark.typed).join("") + item.picture.typed
+    seen = item.before.map(mark => copy mark.seen).join("")
+    if not words.is_empty() and (seen.is_empty() or is_inner(seen)) {
+      words[words.size - 1] += seen + item.picture.heard
+    } else {
+      words.push(item.picture.heard)
+    }
+  }
+
+  line += ending.map(mark => copy mark.typed).join("")
+  expect known("so {line}").words[1..] == words
+}
+
 type ApostropheAt = Int where 0 <= it < 6
 type HyphenAt = Int where 0 <= it < 3
 type Key = letter | digit | parrot | stop | space | apostrophe(ApostropheAt) | hyphen(HyphenAt)
