@@ -38,6 +38,10 @@ The game's `rules` and `help` commands give the rest.
 - An emoji is a character that Unicode lists as one, so "❤" is a word, and "★" and "°" aren't.
   Everyday type that's also on that list, such as "#", "©", "‼" or "↔", is a word only in its emoji
   form, as in "‼️".
+- Emoji are words only where there's no letter or digit between the same two spaces. Otherwise
+  they're marks, so "sea❤️" and "sea🦜,🐶" are both "sea".
+- An emoji that's also punctuation or a sign, such as "‼️" or "↔️", is dropped from either end of a
+  word that has a picture. So "🦜‼️" is "🦜", though "🦜,‼️" is two words.
 - A splice prints its first source's bare marks up to the shared word, and its second's after it.
 - The full stop, comma, colon and slash that can stand inside a word are just `. , : /`, so "。" and
   "，" always part words. The digits around one may be in any script. An invisible character parts

@@ -60,7 +60,6 @@ fn without_quotes(text: Str) -> Str {
 }
 
 fn is_visible(c: Char) -> Bool { not (c.is_space() or unicode.is_default_ignorable(c)) }
-fn is_picture(c: Char) -> Bool { unicode.category(c) == :other_symbol }
 
 // There's one apostrophe and one hyphen, however each is typed.
 table plain(c: Char) -> Char {
@@ -90,6 +89,11 @@ fn is_emoji(c: Char, character: Str) -> Bool {
   at % 2 == 1 or emoji_ranges.get(at) == Int(c)
 }
 
+// Any emoji but those that are also punctuation or a sign, such as ‼️ and ↔️.
+fn is_picture(c: Char, character: Str) -> Bool {
+  is_emoji(c, character) and (unicode.category(c) == :other_symbol or not is_mark(c))
+}
+
 // These are invisible, but they tell the flags of England, Scotland and Wales apart.
 fn is_flag_tag(c: Char) -> Bool { c is '\u{e0020}'..='\u{e007f}' }
 
@@ -112,28 +116,31 @@ fn characters(token: Str) -> List<Str> {
 
 // Whether these marks part two words even without a space. Any do, but for one hyphen, apostrophe
 // or full stop, and the mark in 1,000, 9:30 or 1/2.
-fn is_pause(before: Char, marks: [Char], after: Char) -> Bool {
+fn is_pause(marks: [Char], is_between_digits: Bool) -> Bool {
   match marks {
-    [] => false
-    [',' | ':' | '/'] => not (unicode.is_digit(before) and unicode.is_digit(after))
-    ['-' | '\'' | '.'] => false
+    [] | ['-' | '\'' | '.'] => false
+    [',' | ':' | '/'] => not is_between_digits
     else => true
   }
 }
 
-// Makes "sea—" and "home!" of "sea—home!".
+// Makes "sea—" and "home!" of "sea—home!", and "🦜," and "🐶" of "🦜,🐶". In a token with a letter
+// or a digit, an emoji is just another mark.
 fn split_at_pauses(token: Str) -> List<Text> {
+  is_all_marks = find_span(token, is_spoken) is none
   var pieces = List<Text>(), start = 0, at = 0
-  var last_spoken: Char? = none, marks = List<Char>()
+  var has_word = false, was_digit = false, marks = List<Char>()
   for character in characters(token) {
     c = character.char_list()[0]
-    if is_spoken(c, character) {
-      if last_spoken is some(before) and is_pause(before, marks, c) {
+    if is_spoken(c, character) or (is_all_marks and is_emoji(c, character)) {
+      is_digit = unicode.is_digit(c) and not is_all_marks  // A keycap isn't one.
+      if has_word and is_pause(marks, was_digit and is_digit) {
         pieces.push(token[start..at])
         start = at
       }
 
-      last_spoken = c
+      has_word = true
+      was_digit = is_digit
       marks.clear()
     } else if is_visible(c) {
       marks.push(plain(c))
@@ -167,10 +174,7 @@ fn find_span(token: Str, fits: fn(Char, Str) -> Bool) -> Span? {
 // emoji. Beside a picture such as 🦜, an emoji such as ‼️ is just punctuation.
 fn find_word(written: Str) -> Span? {
   token = written.cut(' ').0
-  if find_span(token, is_spoken) is some(word) { return word }
-
-  emoji = find_span(token, (c, character) => is_picture(c) and is_emoji(c, character))
-  if emoji is none { find_span(token, is_emoji) } else { find_span(token, (c, _) => is_picture(c)) }
+  find_span(token, is_spoken) else find_span(token, is_picture) else find_span(token, is_emoji)
 }
 
 fn as_heard(token: Str) -> Word? {

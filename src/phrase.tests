@@ -48,7 +48,23 @@ fn Dressed.phrase(self) -> Phrase {
   known(before + @word.typed + @after.map(trimming => copy trimming.typed).join(""))
 }
 
+// Whether marks part a ‼️ from the word or from another ‼️, going outward from the word.
+fn has_parted_shriek(outward: [Trimming]) -> Bool {
+  gaps = outward.split_where(trimming => trimming == :shriek)
+  gaps[..gaps.size - 1].any(gap => gap.has(:quote) or gap.count(trimming => trimming == :stop) > 1)
+}
+
+// Marks part two emoji, and ‼️ is one.
+fn Dressed.has_second_word(self) -> Bool {
+  @word is not :sea | :seas | :ki | :kee
+    and (has_parted_shriek(@before.reversed()) or has_parted_shriek(@after))
+}
+
 test "two words sound alike just if a reader sees the same word" (one: Dressed, other: Dressed) {
+  expect (one.phrase().words.size > 1) == one.has_second_word()
+  expect one.phrase().words.has(known(one.word.typed).words[0])
+  if one.has_second_word() or other.has_second_word() { return }
+
   expect one.phrase().sounds_like(other.phrase()) == (one.word == other.word)
   expect one.phrase().sounds_like(known(one.word.typed))
 }
