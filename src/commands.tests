@@ -637,3 +637,11 @@ test "a coax joins at an emoji that has marks beside it, but not at one of a run
   expect coaxed("Go 🦜,🐶 go", "🐶 now") == `"Go 🦜,🐶 now"`
   expect coaxed("Go 🦜🐶 go", "🐶 now") == no_joint
 }
+
+test "a Turkish capital makes no other word, but the dotless i is another letter" {
+  expect bill_after("\u{130}yi geceler", "iyi geceler") == one_stray
+  expect bill_after("Işık var", "ışık var")
+    == "3 stars. Miss Honeywell pays £30, tips £28 and would book again."
+  expect coaxed("Sana iyi günler", "\u{130}yi akşamlar") == `"Sana iyi akşamlar"`
+  expect view_of("teach button G\u{130}N") == purple_at_gin
+}
