@@ -382,6 +382,23 @@ test "an apostrophe isn't a hyphen, and neither is left out of a word" {
   expect known("we{each(apostrophes)}re re{each(hyphens)}sign").words == ["we're", "re-sign"]
 }
 
+test "every capital sounds like its small letter, however it's composed or accented" {
+  set_time_limit(120s)
+  accent = each("", "\u{301}", "\u{323}")
+  for capital in chars_with("Lu") + chars_with("Lt") {
+    small = known("a{unicode.lower_char(capital)}{accent}a")
+    word = "A{capital}{accent}A"
+    for spelling in [word, unicode.nfd(word), unicode.nfc(word), unicode.lower(word)] {
+      expect known(spelling).words == small.words
+    }
+  }
+}
+
+test "no other dot or accent is lost with a capital" {
+  letters = known("I \u{131} Í Ï \u{1eca} Z Ż E Ė J J\u{307} IZ IŻ").words
+  expect Set.of(letters).size == letters.size
+}
+
 test "Chinese and Thai are parted only at spaces and punctuation" {
   expect known("我爱大海，大海爱我").words == ["我爱大海", "大海爱我"]
   expect known("ฉันรักทะเล มาก").words == ["ฉันรักทะเล", "มาก"]
