@@ -185,8 +185,22 @@ fn as_heard(token: Str) -> Word? {
   }
 
   var heard = ""
-  for c in unicode.name_key(spelling).chars { heard.push_char(plain(c)) }
+  for c in without_capitals(spelling).chars { heard.push_char(plain(c)) }
   heard
+}
+
+// Unicode lowers the Turkish İ to an i with a second dot, which may come after another accent.
+fn without_capitals(spelling: Str) -> Text {
+  key = unicode.name_key(spelling)
+  if not key.contains("\u{307}") { return key }
+
+  var lowered = "", is_on_i = false
+  for c in unicode.nfd(key).chars {
+    is_on_i = c == 'i' or (is_on_i and unicode.category(c) == :nonspacing_mark)
+    if not (is_on_i and c == '\u{307}') { lowered.push_char(c) }
+  }
+
+  unicode.nfc(lowered)
 }
 
 // Makes "sea", "dog" and "s" of "sea-dog's". Owners hear these, but birds don't.
