@@ -1,5 +1,6 @@
 // Checks the game's rules against nothing but what it prints. It's written from the spec's words,
 // and calls none of the game's code.
+import unicode
 
 // A phrase's words, in lower case and without punctuation. A mark that stands alone isn't one.
 type Words = List<Text>
@@ -84,17 +85,38 @@ fn number_between(text: Str, before: Str, after: Str) -> Int {
   between(text, before, after).to_int() else panic("no number after {before} in {text}")
 }
 
+table as_heard(c: Char) -> Char {
+  '‘' or '’' or '\u{2bc}' or '´' or '`' => '\''
+  '\u{2010}' or '\u{2011}'              => '-'
+  'İ'                                   => 'i'
+  else                                  => unicode.lower_char(c)
+}
+
+fn is_letter_or_digit(c: Char) -> Bool { unicode.is_letter(c) or unicode.is_digit(c) }
+
+fn is_in_word(before: Char, c: Char, after: Char) -> Bool {
+  is_letter_or_digit(c)
+    or (c is '-' | '\'' | '.' and is_letter_or_digit(before) and is_letter_or_digit(after))
+    or (c is ',' | ':' | '/' and unicode.is_digit(before) and unicode.is_digit(after))
+}
+
+// No audited lesson has an emoji that's a word.
 fn first_quote(line: Str) -> Words {
-  words = between(line, "\"", "\"").words().map(word => word.trim_chars(punctuation).lower_ascii())
-  words.filter(word => not word.is_empty())
+  chars = " {between(line, "\"", "\"")} ".char_list().map(c => as_heard(c))
+  var spaced = ""
+  for at in 1..chars.size - 1 {
+    spaced.push_char(
+      if is_in_word(chars[at - 1], chars[at], chars[at + 1]) { chars[at] } else { ' ' }
+    )
+  }
+
+  spaced.words().map(word => copy word)
 }
 
 // Reads `"…" into "…"`.
 fn stray_and_result(text: Str) -> (Words, Words) {
   (first_quote(text), first_quote("\"{between(text, "\" into \"", "\"")}\""))
 }
-
-const punctuation = ascii_set(".,!?&-")
 
 fn Audit.boarder(self, name: Str) -> edit Boarder {
   @boarders.get(name) else panic("{name} isn't in the house")

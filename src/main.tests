@@ -124,6 +124,24 @@ test "a transcript with marks that stand alone keeps the rules" with scenarios {
   })
 }
 
+test "a transcript with odd marks and capitals keeps the rules" with scenarios {
+  input = studious_season(guest => {
+    owner = guest.owner()
+    own = guest.vocabulary()[1].words
+    match Int(guest) % 4 {
+      0 => "The★{owner.fond_word}´s‼\u{fe0f}end"
+      1 => "Your sea\u{2011}dog&{owner.sore_words[0]}+1,000"
+      2 => own.join("_").replace("i", "İ").replace("'", "‘")
+      else => "The {owner.fond_word}.is\u{2012}your own"
+    }
+  })
+
+  with_game(() => {
+    found = audit(run_command("--seed 3", input: input).stdout)
+    expect found.wishes > 0 and found.splices > 0
+  })
+}
+
 test "a transcript with splices at an accented word keeps the rules" with scenarios {
   lessons = [
     "Un café noir",

@@ -21,3 +21,10 @@ printf 'next\nlook captain\n' | cat coax - days | "$PROGRAM" --seed 3 > fourth
 grep -q '^  It will turn "a0 a1 .* a99999 so long" into "a0 a1 .* a99999 so what"$' fourth
 grep -q '^  #.* [0-9]\. "a0 a1 .* a99999 so what"$' fourth
 grep -q 'The season is over' fourth
+
+# Nor has a run with no space in it. These have 100,000 words each, parted only by marks.
+run() { awk -v w="$1" 'BEGIN { for (i = 0; i < 100000; i++) printf "%s", w }'; }
+printf 'teach captain %ssea\nteach doom %s🐶\n' "$(run 'İ‘s&')" "$(run '🦜★')" > runs
+cat runs days | "$PROGRAM" --seed 3 > fifth
+grep -q '^  Mr Flint would love it\.$' fifth
+grep -q 'The season is over' fifth
