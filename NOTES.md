@@ -1,11 +1,9 @@
 # Notes
 
 ## Open questions
-- **Should an admirer call a catchphrase whose words it has never heard?** The goodbye ticket has it
-  call, but rule 1, from SPEC.md, forbids that. It happens when a bird admires a new roommate on
-  sight, or the catchphrase never came up. Rule 1 is kept, so that bird gets the "watches" line.
-- **Do roommates hear a recital or a goodbye?** They never have heard a recital, so neither counts
-  toward the words that a bird can call. If they did count, fewer admirers would only watch.
+- **Is an emoji a word if only marks tie it to a letter?** Marks part two emoji, but an emoji around
+  a word is no part of the phrase. In "sea🦜,🐶" both rules apply. The second is kept, so that's just
+  "sea", though "sea🦜, 🐶" is two words.
 
 ## Rules that must always hold
 1. Every word a bird says traces back to something it arrived knowing or could hear.
@@ -27,6 +25,9 @@
 12. At a pickup, each bird that's staying on, is uncovered, is in the departing bird's room and
     admires it gets just one goodbye line, and no other bird gets one.
 13. Goodbyes change nothing else in the season.
+14. Phrases print as typed. Two that differ only in capitals, in the kind of apostrophe or hyphen, or
+    in the marks that surround or part their words are the same phrase.
+15. The cage table never passes 79 columns, and leaves nothing out.
 
 ## Other rules
 The game's `rules` and `help` commands give the rest.
@@ -37,9 +38,9 @@ The game's `rules` and `help` commands give the rest.
   and symbols around each word.
 - An emoji is a character that Unicode lists as one, so "❤" is a word, and "★" and "°" aren't.
   Everyday type that's also on that list, such as "#", "©", "‼" or "↔", is a word only in its emoji
-  form, as in "‼️".
-- Emoji are words only where there's no letter or digit between the same two spaces. Otherwise
-  they're marks, so "sea❤️" and "sea🦜,🐶" are both "sea".
+  form, as in "‼️". A digit is an emoji only on a keycap.
+- An emoji is a word only if there's no letter or digit between the same two spaces. Otherwise it's a
+  mark, so "sea❤️" is "sea".
 - An emoji that's also punctuation or a sign, such as "‼️" or "↔️", is dropped from either end of a
   word that has a picture. So "🦜‼️" is "🦜", though "🦜,‼️" is two words.
 - A splice prints its first source's bare marks up to the shared word, and its second's after it.
@@ -50,6 +51,10 @@ The game's `rules` and `help` commands give the rest.
 - An offended owner names the sore word that comes earliest in the phrase, whatever its place on
   their own list. Offense outweighs a wish in the same phrase.
 - A lesson may be of any length and in any script, but can't be blank or have control characters.
+  Direction marks count as control characters. Braille counts as symbols, so a lesson that's all
+  Braille is blank.
+- A lesson is judged alone, so an owner "would love it" even if the bird already has a phrase for the
+  wish.
 - Each source of a splice adds at least one word besides the shared one.
 - Orders take effect when the day is played, and can be changed until then. Cages, covers and toys
   stay as they are from day to day, and lessons don't.
@@ -76,9 +81,12 @@ The game's `rules` and `help` commands give the rest.
 - `look` numbers the strays from 1, strongest first, and then in the order learned. A coax's new
   result is learned on the day of the coax. Each stray is judged alone, so several may be marked
   "(wished for)", though a wish is granted only once.
+- `trace` lists the strays in the order learned, without numbers.
 - A day under a cover costs the same mood wherever it's spent, even after a move or in the attic.
 - Of the birds that one is partway to admiring, `look` says that it's "Warming to" those that are
   now in its room, with neither covered. It's "Cooling on" the rest, which are given without counts.
+- In the cage table, a list of admired birds that doesn't fit goes on under "Admires", with as many
+  whole names on each line as fit.
 - A bird's name may be shortened to any start that fits only one bird in the house.
 - An arrival gets the first free cage. Pickup is in the evening, after the day's chatter, and a
   covered bird recites like any other.
@@ -88,7 +96,7 @@ The game's `rules` and `help` commands give the rest.
 - An admirer calls the departing bird's first phrase from home, as `look` spells it, even if either
   has forgotten it. It only watches if it's sulking, has the bell, or lacks a word of that phrase. It
   has a word that it arrived knowing, or heard from any bird, lesson or the radio during this stay,
-  up to the end of that day's chatter.
+  up to the end of that day's chatter. No bird hears a recital or a goodbye.
 - The fee is £3 a day, whatever the recital. A recital starts at 100 points, loses 20 for a missing
   phrase, 15 for a stray and 35 for a stray with a sore word, and gains 25 for a granted wish. The
   tip is £40 for each 100 points, rounded down.

@@ -1,4 +1,6 @@
 # Reviews
+The bugs in the two reviews of 2027-01-07 are fixed, and their questions are settled. NOTES.md and
+README.md have the answers.
 
 ## 2027-01-07, at 6375b06
 One small bug, in where words end. None was found in the play of the game.
