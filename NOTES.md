@@ -1,9 +1,7 @@
 # Notes
 
 ## Open questions
-- **Is an emoji a word if only marks tie it to a letter?** Marks part two emoji, but an emoji around
-  a word is no part of the phrase. In "sea🦜,🐶" both rules apply. The second is kept, so that's just
-  "sea", though "sea🦜, 🐶" is two words.
+There are none.
 
 ## Rules that must always hold
 1. Every word a bird says traces back to something it arrived knowing or could hear.
@@ -40,7 +38,7 @@ The game's `rules` and `help` commands give the rest.
   Everyday type that's also on that list, such as "#", "©", "‼" or "↔", is a word only in its emoji
   form, as in "‼️". A digit is an emoji only on a keycap.
 - An emoji is a word only if there's no letter or digit between the same two spaces. Otherwise it's a
-  mark, so "sea❤️" is "sea".
+  mark, so "sea❤️" and "sea🦜,🐶" are just "sea", though "sea🦜, 🐶" is two words.
 - An emoji that's also punctuation or a sign, such as "‼️" or "↔️", is dropped from either end of a
   word that has a picture. So "🦜‼️" is "🦜", though "🦜,‼️" is two words.
 - A splice prints its first source's bare marks up to the shared word, and its second's after it.
