@@ -1,99 +1,73 @@
-// With seed 3, cages 1 to 4 hold Captain, Aspirin, Button and Doom.
-fn opening() -> House { House(3) }
-
-fn House.type_line(edit self, line: Str) -> List<Text> { respond(edit self, line).lines }
+import ./keeper { Game, Pickup, button_alone, buttons_last_day, doom_alone }
 
 test "an order is confirmed for each bird that it changes" {
-  var house = opening()
-  expect house.type_line("MOVE  Captain Attic ") == ["Captain is in cage 7 in the attic."]
-  expect house.type_line("move doom 7")
+  var game = Game(seed: 3)
+  expect game.type_line("MOVE  Captain Attic ") == ["Captain is in cage 7 in the attic."]
+  expect game.type_line("move doom 7")
     == ["Captain is in cage 4 in the kitchen.", "Doom is in cage 7 in the attic."]
-  expect house.type_line("toy a bell") == ["Aspirin is in cage 2 in the parlor, with the bell."]
-  expect house.type_line("toy b bell")
+  expect game.type_line("toy a bell") == ["Aspirin is in cage 2 in the parlor, with the bell."]
+  expect game.type_line("toy b bell")
     == ["Aspirin is in cage 2 in the parlor.", "Button is in cage 3 in the parlor, with the bell."]
-  expect house.type_line("toy b none") == ["Button is in cage 3 in the parlor."]
-  expect house.type_line("cover b") == ["Button is in cage 3 in the parlor, covered."]
-  expect house.type_line("uncover b") == ["Button is in cage 3 in the parlor."]
+  expect game.type_line("toy b none") == ["Button is in cage 3 in the parlor."]
+  expect game.type_line("cover b") == ["Button is in cage 3 in the parlor, covered."]
+  expect game.type_line("uncover b") == ["Button is in cage 3 in the parlor."]
 }
 
 test "any phrase can be taught, and a lesson can be called off" {
-  var house = opening()
-  expect house.type_line("teach captain Où est la Mer? 🌊") == [
+  var game = Game(seed: 3)
+  expect game.type_line("teach captain Où est la Mer? 🌊") == [
     "Captain is in cage 1 in the parlor.",
     `  Today's lesson: "Où est la Mer? 🌊"`,
     "  Mr Flint would count it as a stray.",
   ]
 
-  _ = house.type_line("teach doom Cheer up")
-  expect house.type_line("cancel doom") == ["Doom is in cage 4 in the kitchen."]
+  _ = game.type_line("teach doom Cheer up")
+  expect game.type_line("cancel doom") == ["Doom is in cage 4 in the kitchen."]
 
-  day = house.type_line("next").join("\n")
+  day = game.type_line("next").join("\n")
   expect day.contains(`You, to Captain: "Où est la Mer? 🌊"`) and not day.contains("Cheer up")
 }
 
 // Mr Flint comes for Captain on day 7. He'd love to hear "sea", and can't abide "police".
-fn reaction_to(lesson: Str) -> Text {
-  var house = opening()
-  for _ in 0..6 { _ = house.type_line("next") }
-  _ = house.type_line("teach captain {lesson}")
-  pickup = house.type_line("next").join("\n").cut_text("--- Mr Flint comes").1 else ""
-  (_, some(after)) = pickup.cut_text("Captain: \"{lesson}\"\n") else panic("a lesson is firm")
-  after.lines()[0].trim()
-}
+fn captains_last_day() -> Game { Game(seed: 3, days: 6) }
 
 const granted = "Mr Flint claps. That's just what was asked for!"
 
 test "an emoji or an invisible character beside a word doesn't hide it from the owner" {
-  expect reaction_to(each("I love the sea❤️", "The sea\u{200b} is calm")) == granted
+  lesson = each("I love the sea❤️", "The sea\u{200b} is calm")
+  expect captains_last_day().pickup_after("Captain", lesson).reaction == granted
 }
 
 test "an owner hears a word that a dash, an ellipsis or a comma ties to the next" {
-  expect reaction_to(each("The sea—my home!", "The sea...my home", "Sun,sea,sand")) == granted
-  expect reaction_to("Police—help!") == `Mr Flint turns purple at the word "police".`
-}
-
-// With seed 1, Miss Honeywell comes for Button on day 10. She'd love to hear "rainbow", and can't
-// abide "damn", "hate" or "gin". This is her reaction to a last lesson, and then her bill.
-fn honeywell_on(lesson: Str) -> (Text, Text) {
-  var house = House(1)
-  for _ in 0..9 { _ = house.type_line("next") }
-  _ = house.type_line("teach button {lesson}")
-  pickup = house.type_line("next").join("\n").cut_text("--- Miss Honeywell comes").1 else ""
-  (_, some(after)) = pickup.cut_text("Button: \"{lesson}\"\n") else panic("a lesson is firm")
-  lines = after.lines()
-  (lines[0].trim(), lines.first_where(line => line.contains(" pays "))?.trim() else "")
+  lesson = each("The sea—my home!", "The sea...my home", "Sun,sea,sand")
+  expect captains_last_day().pickup_after("Captain", lesson).reaction == granted
+  expect captains_last_day().pickup_after("Captain", "Police—help!").reaction
+    == `Mr Flint turns purple at the word "police".`
 }
 
 test "a wish is granted by a word beside an apostrophe or a hyphen" {
-  (reaction, bill) =
-    honeywell_on(each("The rainbow's end", "The rainbow’s end", "Rainbow-coloured socks"))
+  lesson = each("The rainbow's end", "The rainbow’s end", "Rainbow-coloured socks")
+  Pickup { reaction, bill } = buttons_last_day().pickup_after("Button", lesson)
   expect reaction == "Miss Honeywell claps. That's just what was asked for!"
   expect bill == "4 stars. Miss Honeywell pays £30, tips £36 and would book again."
 }
 
 test "a sore word beside a hyphen offends, and outweighs a wish" {
   (lesson, sore_word) = each(("Self-hate", "hate"), ("Rainbow-gin", "gin"))
-  (reaction, bill) = honeywell_on(lesson)
+  Pickup { reaction, bill } = buttons_last_day().pickup_after("Button", lesson)
   expect reaction == "Miss Honeywell turns purple at the word \"{sore_word}\"."
   expect bill == "2 stars. Miss Honeywell pays £30, tips £12 and won't be back."
 }
 
 test "a longer word that only begins with the owner's is an ordinary stray" {
-  (reaction, bill) = honeywell_on(each("Two rainbows", "Ginger"))
+  lesson = each("Two rainbows", "Ginger")
+  Pickup { reaction, bill } = buttons_last_day().pickup_after("Button", lesson)
   expect reaction == "Miss Honeywell gives you a long look."
   expect bill == "2 stars. Miss Honeywell pays £30, tips £20 and won't be back."
 }
 
-// The house with seed 1, after some days with no orders and then these lines.
-fn season_after(days: Int, lines: [Str] = []) -> House {
-  var house = House(1)
-  for _ in 0..days { _ = house.type_line("next") }
-  for line in lines { _ = house.type_line(line) }
-  house
-}
-
 test "a lesson is shown with how the owner would take it" {
-  var house = season_after(9)
+  var game = buttons_last_day()
   (order, view) = each(
     ("teach button Two rainbows", "  Miss Honeywell would count it as a stray."),
     ("teach button Rainbow-gin", `  Miss Honeywell would turn purple at "gin".`),
@@ -101,49 +75,41 @@ test "a lesson is shown with how the owner would take it" {
     ("drill button", "  Miss Honeywell would know it from home."),
   )
 
-  expect house.type_line(order)[2..] == [view]
-  expect house.type_line("look button")[2] == view
-  expect house.type_line("move lucky 2").last() == view
+  expect game.type_line(order)[2..] == [view]
+  expect game.type_line("look button")[2] == view
+  expect game.type_line("move lucky 2").last() == view
 }
 
 test "an owner names the sore word that comes earliest in the phrase" {
-  var house = season_after(0)
+  var game = Game(seed: 1)
   (lesson, named) = each(("gin damn", "gin"), ("damn gin", "damn"), ("gin-damn", "gin"))
-  expect house.type_line("teach button {lesson}").last()
+  expect game.type_line("teach button {lesson}").last()
     == "  Miss Honeywell would turn purple at \"{named}\"."
 }
 
 test "an owner who made no wish would count their fond word as a stray" {
-  var house = season_after(0)
-  expect house.type_line("teach doom Whatever").last() == "  Kevin would count it as a stray."
+  var game = Game(seed: 1)
+  expect game.type_line("teach doom Whatever").last() == "  Kevin would count it as a stray."
 }
-
-// The lines under "Strays" in a look at the bird.
-fn House.strays_of(edit self, name: Str) -> List<Text> {
-  lines = @type_line("look {name}")
-  copy lines[(lines.find("Strays") else return []) + 1..]
-}
-
-fn buttons_last_day() -> House { season_after(9, ["move button attic", "toy button bell"]) }
 
 test "strays are numbered from the strongest, and one that would offend is marked" {
-  var house = buttons_last_day()
-  expect house.strays_of("button").first_items(2) == [
+  var game = button_alone()
+  expect game.strays_of("button").first_items(2) == [
     `  #####.....  47 shaky 1. "Run, you damn donkey!" (offends)`,
     `  ###.......  23 shaky 2. "You owe me money, sunshine."`,
   ]
 }
 
 test "each stray that would grant the wish is marked, unless it offends" {
-  var house = season_after(0, ["teach button Rainbow", "next"])
-  expect house.strays_of("button")[0].ends_with(` 1. "Rainbow" (wished for)`)
+  var game = Game(seed: 1, lines: ["teach button Rainbow", "next"])
+  expect game.strays_of("button")[0].ends_with(` 1. "Rainbow" (wished for)`)
 
-  house = season_after(0, ["move button attic", "toy button bell"])
+  game = Game(seed: 1, lines: ["move button attic", "toy button bell"])
   for lesson in ["Rainbow", "Rainbow-gin", "The rainbow's end"] {
-    for line in ["teach button {lesson}", "next"] { _ = house.type_line(line) }
+    game.type_lines(["teach button {lesson}", "next"])
   }
 
-  expect house.strays_of("button") == [
+  expect game.strays_of("button") == [
     `  ########..  75 firm  1. "The rainbow's end" (wished for)`,
     `  #######...  65 firm  2. "Rainbow-gin" (offends)`,
     `  ######....  55 firm  3. "Rainbow" (wished for)`,
@@ -151,58 +117,52 @@ test "each stray that would grant the wish is marked, unless it offends" {
 }
 
 test "a lesson in one emoji isn't taken for a lesson in another" {
-  var house = opening()
-  for line in ["teach doom ❤️", "next", "teach doom ☠️", "next"] { _ = house.type_line(line) }
-  known = house.type_line("look doom").join("\n")
+  var game = Game(seed: 3, lines: ["teach doom ❤️", "next", "teach doom ☠️", "next"])
+  known = game.type_line("look doom").join("\n")
   expect known.contains(`"❤️"`) and known.contains(`"☠️"`)
 }
 
 test "marks that stand alone are shown as typed, and don't make a phrase from home a stray" {
-  var house = House(1)
+  var game = Game(seed: 1)
   lesson = each("I hate this house !", "- I hate - this house !")
-  expect house.type_line("teach doom {lesson}").has("  Today's lesson: \"{lesson}\"")
-  _ = house.type_line("next")
-  known = house.type_line("look doom")
+  expect game.type_line("teach doom {lesson}").has("  Today's lesson: \"{lesson}\"")
+  _ = game.type_line("next")
+  known = game.type_line("look doom")
   expect known.has(`  ########## 100 firm  "I hate this house."`)
   expect not known.any(line => line.contains(lesson))
 }
 
 test "a lesson of nothing but marks is refused as blank, and an emoji isn't" {
-  var house = House(1)
-  expect house.type_line("teach doom {each("?!", "- & -")}")
-    == ["A phrase needs at least one word."]
-  expect house.lessons_left() == 2
-  expect house.type_line("teach doom 🦜").has(`  Today's lesson: "🦜"`)
+  var game = Game(seed: 1)
+  expect game.type_line("teach doom {each("?!", "- & -")}") == ["A phrase needs at least one word."]
+  expect game.house.lessons_left() == 2
+  expect game.type_line("teach doom 🦜").has(`  Today's lesson: "🦜"`)
 }
 
 test "a bird with the bell says nothing back to its roommates" {
-  var house = opening()
-  for line in ["toy doom bell", "move doom 1"] { _ = house.type_line(line) }
+  var game = Game(seed: 3, lines: ["toy doom bell", "move doom 1"])
   for _ in 0..10 {
-    expect not house.type_line("next").join(" ").contains("Doom says it back")
+    expect not game.type_line("next").join(" ").contains("Doom says it back")
   }
 }
 
 test "three stars lift a reputation of 2.9, and bring the fifth booking" {
-  var house = House(9)
-  for _ in 0..13 { _ = house.type_line("next") }
-  expect house.type_line("diary").has("At 3.0 stars, you can keep up 5 bookings at once.")
+  var game = Game(seed: 9, days: 13)
+  expect game.type_line("diary").has("At 3.0 stars, you can keep up 5 bookings at once.")
 }
 
 test "three stars lower a reputation of 3.1" {
-  var house = House(16)
-  for _ in 0..8 { _ = house.type_line("next") }
-  expect house.diary.reputation == 31
-  expect house.type_line("next").any(line => line.starts_with("  3 stars. Reverend Plum"))
-  expect house.diary.reputation == 30
+  var game = Game(seed: 16, days: 8)
+  expect game.house.diary.reputation == 31
+  expect game.type_line("next").any(line => line.starts_with("  3 stars. Reverend Plum"))
+  expect game.house.diary.reputation == 30
 }
 
 // What `look lucky` says of his roommates after these lines. With seed 1, he starts in the parlor
 // with Button and Polly.
 fn luckys_feelings(lines: [Str]) -> Text {
-  var house = House(1)
-  for line in lines { _ = house.type_line(line) }
-  look = house.type_line("look lucky").map(line => copy line.trim()).join(" ")
+  var game = Game(seed: 1, lines: lines)
+  look = game.reply_to("look lucky")
   (_, some(after)) = look.cut_text("falls for rowdy ones. ") else panic("he has feelings")
   after.cut_text(" From home").0
 }
@@ -220,23 +180,22 @@ test "a bird is cooling on a roommate for as long as it's covered" {
 }
 
 test "drills bring back a forgotten vocabulary, one phrase at a time" {
-  var house = opening()
-  _ = house.type_line("cover doom")
-  for _ in 0..6 { _ = house.type_line("next") }
-  _ = house.type_line("uncover doom")
-  _ = house.type_line("toy doom bell")
+  var game = Game(seed: 3)
+  _ = game.type_line("cover doom")
+  game.pass_days(6)
+  _ = game.type_line("uncover doom")
+  _ = game.type_line("toy doom bell")
   for _ in 0..4 {
-    _ = house.type_line("drill doom")
-    _ = house.type_line("next")
+    _ = game.type_line("drill doom")
+    _ = game.type_line("next")
   }
 
-  doom = house.bird(:doom) else panic("Doom stays until day 11")
+  doom = game.house.bird(:doom) else panic("Doom stays until day 11")
   expect doom.mind.arrived_with.all(own => doom.mind.strength_of(own) >= 50)
 }
 
 test "a refusal says why, and changes nothing" {
-  var house = opening()
-  for line in ["cover doom", "drill captain", "drill aspirin"] { _ = house.type_line(line) }
+  var game = Game(seed: 3, lines: ["cover doom", "drill captain", "drill aspirin"])
   (line, reply) = each(
     ("sing", `That isn't a command. "help" lists them.`),
     ("next week", "Type it like this: next"),
@@ -254,30 +213,24 @@ test "a refusal says why, and changes nothing" {
     ("teach captain \u{1b}[2J", "No parrot can pronounce a control character."),
   )
 
-  var untouched = copy house
-  expect house.type_line(line) == [reply] and house.birds == untouched.birds
-  expect house.play_day() == untouched.play_day()
+  var untouched = copy game.house
+  expect game.type_line(line) == [reply] and game.house.birds == untouched.birds
+  expect game.house.play_day() == untouched.play_day()
 }
 
 test "a name that fits two birds is asked about" {
-  var house = opening()
-  for _ in 0..8 { _ = house.type_line("next") }
-  expect house.type_line("cover b") == ["Do you mean Button or Byron?"]
+  var game = Game(seed: 3, days: 8)
+  expect game.type_line("cover b") == ["Do you mean Button or Byron?"]
 }
 
 test "a blank line does nothing, and one that isn't text is refused" {
-  var house = opening()
-  expect house.type_line(" \t").is_empty() and house.day == 1
-  expect respond(edit house, [0xff]).lines == ["That line isn't UTF-8 text."]
-}
-
-// Plays the day, and returns what's printed with its lines run together.
-fn House.next_story(edit self) -> Text {
-  @type_line("next").map(line => copy line.trim()).join(" ")
+  var game = Game(seed: 3)
+  expect game.type_line(" \t").is_empty() and game.house.day == 1
+  expect respond(edit game.house, [0xff]).lines == ["That line isn't UTF-8 text."]
 }
 
 test "a coax turns a stray that would offend into a wish come true" {
-  var house = buttons_last_day()
+  var game = button_alone()
   shown: List<Text> = [
     "Button is in cage 7 in the attic, with the bell.",
     `  Today's lesson: "you little rainbow!"`,
@@ -285,10 +238,10 @@ test "a coax turns a stray that would offend into a wish come true" {
     "  Miss Honeywell would love it.",
   ]
 
-  expect house.type_line("coax button 1 you little rainbow!") == shown
-  expect house.type_line("look button").first_items(4) == shown
+  expect game.type_line("coax button 1 you little rainbow!") == shown
+  expect game.type_line("look button").first_items(4) == shown
 
-  story = house.next_story()
+  story = game.reply_to("next")
   expect story.contains(
     `You, to Button: "you little rainbow!" (Button turns "Run, you damn donkey!" into `
       + `"Run, you little rainbow!"; Button earns a peanut)`
@@ -298,20 +251,16 @@ test "a coax turns a stray that would offend into a wish come true" {
   expect story.contains("5 stars. Miss Honeywell pays")
 }
 
-// Doom's phrases from home are at 50. His strays are "He looks so peaceful in a tie." (67), "Life
-// is so peaceful in a tie." (34) and "I am sorry for your loss." (19).
-fn doom_alone() -> House { season_after(5, ["move doom attic", "toy doom bell"]) }
-
 test "a coax mends a spliced phrase from home" {
-  var house = doom_alone()
-  expect house.type_line("coax doom 2 so unfair.")[2..] == [
+  var game = doom_alone()
+  expect game.type_line("coax doom 2 so unfair.")[2..] == [
     `  It will turn "Life is so peaceful in a tie." into "Life is so unfair."`,
     "  Kevin would know it from home.",
   ]
 
-  story = house.next_story()
+  story = game.reply_to("next")
   expect story.contains("Doom earns a peanut") and not story.contains("Doom drops")
-  expect house.type_line("look doom").last_items(7) == [
+  expect game.type_line("look doom").last_items(7) == [
     `  #####.....  44 shaky "You are not my real dad!"`,
     `  #####.....  44 shaky "I hate this house."`,
     `  #####.....  44 shaky "Get out of my room!"`,
@@ -323,21 +272,21 @@ test "a coax mends a spliced phrase from home" {
 }
 
 test "a coax muddles a strong stray, which can be traced until it fades" {
-  var house = doom_alone()
-  expect house.type_line("coax doom 1 so very tired").last() == "  Kevin would count it as a stray."
+  var game = doom_alone()
+  expect game.type_line("coax doom 1 so very tired").last() == "  Kevin would count it as a stray."
 
-  story = house.next_story()
+  story = game.reply_to("next")
   expect story.contains(
     `(Doom turns "He looks so peaceful in a tie." into "He looks so very tired")`
   )
   expect not story.contains("peanut") and not story.contains("Doom drops")
-  expect house.strays_of("doom") == [
+  expect game.strays_of("doom") == [
     `  ###.......  24 shaky 1. "Life is so peaceful in a tie."`,
     `  #.........  10 shaky 2. "He looks so very tired"`,
     `  #.........   9 shaky 3. "I am sorry for your loss."`,
   ]
 
-  expect house.type_line("trace doom").last_items(5) == [
+  expect game.type_line("trace doom").last_items(5) == [
     `"He looks so very tired"`,
     `  Day 3: Morris arrived knowing "He looks so peaceful in a tie."`,
     `  Day 4: Doom copied Morris's "He looks so peaceful in a tie."`,
@@ -345,22 +294,22 @@ test "a coax muddles a strong stray, which can be traced until it fades" {
     `  Day 6: Doom spliced two at "so" to make "He looks so very tired"`,
   ]
 
-  expect house.type_line("next").has(`  Doom drops "He looks so very tired"`)
+  expect game.type_line("next").has(`  Doom drops "He looks so very tired"`)
 }
 
 const untouched_stray = `  ######....  57 firm  1. "He looks so peaceful in a tie."`
 
 test "a second coax replaces the first" {
-  var house = doom_alone()
-  expect house.type_line("coax doom 1 a tie so pretty, so new")[2..] == [
+  var game = doom_alone()
+  expect game.type_line("coax doom 1 a tie so pretty, so new")[2..] == [
     `  It will turn "He looks so peaceful in a tie." into "He looks so pretty, so new"`,
     `  Kevin would turn purple at "pretty".`,
   ]
 
-  _ = house.type_line("coax doom 3 sorry about that")
-  expect house.lessons_left() == 1
-  _ = house.type_line("next")
-  expect house.strays_of("doom") == [
+  _ = game.type_line("coax doom 3 sorry about that")
+  expect game.house.lessons_left() == 1
+  _ = game.type_line("next")
+  expect game.strays_of("doom") == [
     untouched_stray,
     `  ###.......  24 shaky 2. "Life is so peaceful in a tie."`,
     `  #.........   9 shaky 3. "I am sorry about that"`,
@@ -370,8 +319,8 @@ test "a second coax replaces the first" {
 const coax_form = "Type it like this: coax BIRD NUMBER PHRASE"
 
 test "a coax that's refused says why, and leaves today's lesson as it was" {
-  var house = doom_alone()
-  _ = house.type_line("drill doom")
+  var game = doom_alone()
+  _ = game.type_line("drill doom")
   (line, reply) = each(
     ("coax doom 4 so what", "Doom has no stray 4."),
     ("coax doom 0 so what", "Doom has no stray 0."),
@@ -392,50 +341,50 @@ test "a coax that's refused says why, and leaves today's lesson as it was" {
     ("coax doom 1 so \u{1b}[2J", "No parrot can pronounce a control character."),
   )
 
-  before = copy house.birds
-  expect house.type_line(line) == [reply] and house.birds == before
+  before = copy game.house.birds
+  expect game.type_line(line) == [reply] and game.house.birds == before
 }
 
 test "a coax is read like any order, and its number may have zeros before it" {
-  var house = doom_alone()
-  expect house.type_line("COAX  Do\t002  “so what”")[2]
+  var game = doom_alone()
+  expect game.type_line("COAX  Do\t002  “so what”")[2]
     == `  It will turn "Life is so peaceful in a tie." into "Life is so what"`
 }
 
 test "a coax takes one of the day's lessons, and a cover calls it off" {
-  var house = doom_alone()
-  for line in ["drill lucky", "drill polly"] { _ = house.type_line(line) }
-  expect house.type_line("coax doom 1 so what")
+  var game = doom_alone()
+  game.type_lines(["drill lucky", "drill polly"])
+  expect game.type_line("coax doom 1 so what")
     == ["You've no time for another lesson today, unless you cancel one."]
 
-  _ = house.type_line("cancel polly")
-  expect house.type_line("coax doom 1 so what").has(`  Today's lesson: "so what"`)
-  expect house.lessons_left() == 0
-  _ = house.type_line("cover doom")
-  expect house.type_line("coax doom 1 so what") == ["You can't teach a bird under a cover."]
-  _ = house.type_line("next")
-  expect house.strays_of("doom")[0] == untouched_stray
+  _ = game.type_line("cancel polly")
+  expect game.type_line("coax doom 1 so what").has(`  Today's lesson: "so what"`)
+  expect game.house.lessons_left() == 0
+  _ = game.type_line("cover doom")
+  expect game.type_line("coax doom 1 so what") == ["You can't teach a bird under a cover."]
+  _ = game.type_line("next")
+  expect game.strays_of("doom")[0] == untouched_stray
 }
 
 test "a coax into a stray that the bird knows leaves just that one, no stronger" {
-  var house = season_after(0, ["move doom attic", "toy doom bell"])
+  var game = Game(seed: 1, lines: ["move doom attic", "toy doom bell"])
   for lesson in ["teach doom Go to bed", "teach doom Go to town", "coax doom 1 to bed"] {
-    for line in [lesson, "next"] { _ = house.type_line(line) }
+    game.type_lines([lesson, "next"])
   }
 
-  expect house.strays_of("doom") == [`  ######....  55 firm  1. "Go to bed"`]
+  expect game.strays_of("doom") == [`  ######....  55 firm  1. "Go to bed"`]
 }
 
 test "the help and the rules have three examples of coaxing, which do what they say" {
-  var house = doom_alone()
-  page = house.type_line(each("help", "rules"))
+  var game = doom_alone()
+  page = game.type_line(each("help", "rules"))
   expect page.all(line => line.size <= prose.line_width)
 
   var examples = 0
   for at, line in page {
     operands = line.cut_text(": coax ").1 else continue
-    house = if operands.starts_with("button") { buttons_last_day() } else { doom_alone() }
-    expect house.type_line("coax {operands}")[2] == page[at + 1].replace("  turns", "It will turn")
+    game = if operands.starts_with("button") { button_alone() } else { doom_alone() }
+    expect game.type_line("coax {operands}")[2] == page[at + 1].replace("  turns", "It will turn")
     examples += 1
   }
 
@@ -443,7 +392,7 @@ test "the help and the rules have three examples of coaxing, which do what they 
 }
 
 // Plays the day, and returns the lines that follow the bill at each of its pickups.
-fn House.next_goodbyes(edit self) -> List<List<Text>> {
+fn Game.next_goodbyes(edit self) -> List<List<Text>> {
   scenes = @type_line("next").join("\n").split_text("\n\n").filter(part => part.starts_with("--- "))
   scenes.map(scene => {
     lines = scene.lines().map(line => copy line)
@@ -456,64 +405,60 @@ const lucky_calls = `    Lucky calls after Polly: "Polly wants a cracker!"`
 const button_calls = `    Button calls after Polly: "Polly wants a cracker!"`
 
 test "admirers call a departing bird's catchphrase, and don't learn it" {
-  var house = season_after(6)
+  var game = Game(seed: 1, days: 6)
   bill = "  2 stars. Granny Moss pays £21, tips £16 and won't be back."
-  expect house.type_line("next").join("\n").contains("{bill}\n{lucky_calls}\n{button_calls}\n\n")
+  expect game.type_line("next").join("\n").contains("{bill}\n{lucky_calls}\n{button_calls}\n\n")
 
-  strays = house.strays_of("lucky")
+  strays = game.strays_of("lucky")
   expect strays.map(line => line.words().get(1)?.to_int() else 0) == [57, 39, 33, 9]
   expect not strays.any(line => line.contains("Polly wants a cracker!"))
 }
 
 test "goodbyes come in order of cage, and the puzzle doesn't stop one" {
-  var house = season_after(6, ["move lucky 2", "toy lucky puzzle"])
-  expect house.next_goodbyes() == [[button_calls, lucky_calls]]
+  var game = Game(seed: 1, days: 6, lines: ["move lucky 2", "toy lucky puzzle"])
+  expect game.next_goodbyes() == [[button_calls, lucky_calls]]
 }
 
 test "an admirer with the bell watches, and a covered one has no goodbye" {
-  var house = season_after(6, ["toy lucky bell", "cover button"])
-  expect house.next_goodbyes() == [["    Lucky watches Polly go."]]
+  var game = Game(seed: 1, days: 6, lines: ["toy lucky bell", "cover button"])
+  expect game.next_goodbyes() == [["    Lucky watches Polly go."]]
 }
 
 test "a covered bird gets goodbyes, but only from its own room" {
-  var house = season_after(6, ["move lucky attic", "cover polly"])
-  expect house.next_goodbyes() == [[button_calls]]
+  var game = Game(seed: 1, days: 6, lines: ["move lucky attic", "cover polly"])
+  expect game.next_goodbyes() == [[button_calls]]
 }
 
 test "each of an evening's pickups has its own goodbyes" {
-  var house = season_after(9)
-  expect house.next_goodbyes() == [
+  var game = Game(seed: 1, days: 9)
+  expect game.next_goodbyes() == [
     [`    Lucky calls after Button: "We do not bite our friends."`],
     [`    Morris calls after Doom: "You are not my real dad!"`],
   ]
 }
 
 test "birds that go home on the same evening don't say goodbye to each other" {
-  var house = opening()
-  for _ in 0..6 { _ = house.type_line("next") }
-  expect house.next_goodbyes() == [
+  var game = Game(seed: 3, days: 6)
+  expect game.next_goodbyes() == [
     [`    Button calls after Captain: "Hand over the rum!"`],
     [`    Button calls after Aspirin: "This will only hurt a little."`],
   ]
 }
 
 test "a sulking admirer watches, and one whose admiration has worn off has no goodbye" {
-  var house = opening()
-  for line in ["next", "next", "cover button", "next", "next", "next", "next", "uncover button"] {
-    _ = house.type_line(line)
-  }
-
-  expect house.next_goodbyes() == [[], ["    Button watches Aspirin go."]]
+  var game = Game(seed: 3, days: 2, lines: ["cover button"])
+  game.pass_days(4)
+  _ = game.type_line("uncover button")
+  expect game.next_goodbyes() == [[], ["    Button watches Aspirin go."]]
 }
 
 // Doom admires Aspirin on sight, but has been in the kitchen all week. Aspirin has the bell, so he
 // says nothing on his last day.
 test "an admirer watches unless it has heard the catchphrase's words, even on the last day" {
-  var house = opening()
-  for _ in 0..6 { _ = house.type_line("next") }
-  for line in ["move doom 3", "toy aspirin bell"] { _ = house.type_line(line) }
-  var taught = copy house
-  expect house.next_goodbyes() == [[], ["    Doom watches Aspirin go."]]
+  var game = Game(seed: 3, days: 6)
+  game.type_lines(["move doom 3", "toy aspirin bell"])
+  var taught = copy game
+  expect game.next_goodbyes() == [[], ["    Doom watches Aspirin go."]]
 
   _ = taught.type_line("teach captain A little hurt will only help this")
   expect taught.next_goodbyes()
@@ -530,12 +475,12 @@ test "an owner hears a wish that a mark or an emoji ties to the next word" {
     "Rainbow\u{60c}yay",
   )
 
-  expect honeywell_on(lesson).1
+  expect buttons_last_day().pickup_after("Button", lesson).bill
     == "4 stars. Miss Honeywell pays £30, tips £36 and would book again."
 }
 
 test "one full stop by itself doesn't part words" {
-  expect honeywell_on("Rainbow.Yay").1
+  expect buttons_last_day().pickup_after("Button", "Rainbow.Yay").bill
     == "2 stars. Miss Honeywell pays £30, tips £20 and won't be back."
   expect view_of("teach button {each("ginger", "g.i.n.")}")
     == "Miss Honeywell would count it as a stray."
@@ -543,8 +488,8 @@ test "one full stop by itself doesn't part words" {
 
 // What the keeper is told of the owner, for an order on the first day.
 fn view_of(order: Str) -> Text {
-  var house = House(1)
-  house.type_line(order).last()?.trim() else ""
+  var game = Game(seed: 1)
+  game.type_line(order).last()?.trim() else ""
 }
 
 const purple_at_gin = `Miss Honeywell would turn purple at "gin".`
@@ -565,8 +510,8 @@ test "a mark or an emoji between words hides neither a sore word nor a phrase fr
 // Teaches Button a stray on the first day and coaxes it on the second. Returns what it will turn
 // into, or else the refusal.
 fn coaxed(stray: Str, said: Str) -> Text {
-  var house = season_after(0, ["teach button {stray}", "next"])
-  reply = house.type_line("coax button 1 {said}")
+  var game = Game(seed: 1, lines: ["teach button {stray}", "next"])
+  reply = game.type_line("coax button 1 {said}")
   reply.get(2)?.strip_prefix("  It will turn \"{stray}\" into ") else reply[0]
 }
 
@@ -580,10 +525,10 @@ test "a coax joins at a word in Chinese quotation marks, but not inside a compou
 
 test "a phrase from home is known with any apostrophe" {
   apostrophe = each("'", "\u{2019}", "\u{2018}", "\u{2bc}", "\u{b4}", "`")
-  var house = season_after(6)
-  expect house.type_line("teach polly Who{apostrophe}s a pretty girl, then?").last()
+  var game = Game(seed: 1, days: 6)
+  expect game.type_line("teach polly Who{apostrophe}s a pretty girl, then?").last()
     == "  Granny Moss would know it from home."
-  expect house.next_story()
+  expect game.reply_to("next")
     .contains("3 stars. Granny Moss pays £21, tips £28 and would book again.")
   expect view_of("teach button gin{apostrophe}s") == purple_at_gin
 }
@@ -597,12 +542,8 @@ test "a coax joins at a compound, whichever hyphen it has" {
 }
 
 test "a list of admired birds that doesn't fit goes on below" {
-  var house = House(162)
-  for line in ["next", "next", "next", "toy basil mirror", "drill basil"] {
-    _ = house.type_line(line)
-  }
-
-  expect house.type_line("house").first_items(6) == [
+  var game = Game(seed: 162, lines: ["next", "next", "next", "toy basil mirror", "drill basil"])
+  expect game.type_line("house").first_items(6) == [
     "Cage       Bird      Leaves  Firm  Strays  Notes          Admires",
     "1 parlor   Bradshaw  day 9   4/4   0                      Basil! Biscuit!",
     "                                                          Button Polly",
@@ -614,16 +555,9 @@ test "a list of admired birds that doesn't fit goes on below" {
 
 // Button's bill after a lesson on each of her last two days, alone and with the bell.
 fn bill_after(first: Str, second: Str) -> Text {
-  orders: List<Text> = [
-    "move button attic",
-    "toy button bell",
-    "teach button {first}",
-    "next",
-    "teach button {second}",
-  ]
-  var house = season_after(8)
-  for line in orders { _ = house.type_line(line) }
-  house.type_line("next").first_where(line => line.contains("Miss Honeywell pays"))?.trim() else ""
+  var game = Game(seed: 1, days: 8, lines: ["move button attic", "toy button bell"])
+  game.type_lines(["teach button {first}", "next"])
+  game.pickup_after("Button", second).bill
 }
 
 const one_stray = "4 stars. Miss Honeywell pays £30, tips £34 and would book again."
