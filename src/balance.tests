@@ -1,6 +1,7 @@
-// Keepers with different habits play whole seasons, to check that care is what pays.
+// Keepers with different habits play whole seasons, to check that care is what pays. They also
+// check the table of cages each morning, since only a careful keeper fills the house.
 import ./bird { Bird }
-import ./board { expect_whole_table }
+import ./cage_table { expect_whole_table }
 import ./chatter
 import ./fittings { cage_count }
 import ./house { House, Order }
@@ -89,7 +90,7 @@ fn season(keeper: Keeper, seed: Int) -> House {
       }
     }
 
-    expect_whole_table(house)  // Only a careful keeper fills the house.
+    expect_whole_table(house)
     _ = house.play_day()
   }
 

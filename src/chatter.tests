@@ -1,4 +1,5 @@
 import random
+import ./keeper { Game }
 import ./lesson { Coax }
 import ./phrase { known }
 import ./pickup
@@ -36,6 +37,13 @@ test "a bird under a cover or with the bell says nothing" (seed: Int) {
   expect live(edit birds, 5, seed).all(remark => remark.sound.voice == :bird(:deacon))
   expect birds[0].mind.heard.is_empty() and not birds[1].mind.heard.is_empty()
   expect company_of(birds[0], birds).is_empty() and company_of(birds[2], birds) == [:captain]
+}
+
+test "a bird with the bell says nothing back to its roommates" {
+  var game = Game(seed: 3, lines: ["toy doom bell", "move doom 1"])
+  for _ in 0..10 {
+    expect not game.type_line("next").join(" ").contains("Doom says it back")
+  }
 }
 
 test "a lesson is overheard in its own room only" {

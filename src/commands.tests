@@ -92,30 +92,6 @@ test "an owner who made no wish would count their fond word as a stray" {
   expect game.type_line("teach doom Whatever").last() == "  Kevin would count it as a stray."
 }
 
-test "strays are numbered from the strongest, and one that would offend is marked" {
-  var game = button_alone()
-  expect game.strays_of("button").first_items(2) == [
-    `  #####.....  47 shaky 1. "Run, you damn donkey!" (offends)`,
-    `  ###.......  23 shaky 2. "You owe me money, sunshine."`,
-  ]
-}
-
-test "each stray that would grant the wish is marked, unless it offends" {
-  var game = Game(seed: 1, lines: ["teach button Rainbow", "next"])
-  expect game.strays_of("button")[0].ends_with(` 1. "Rainbow" (wished for)`)
-
-  game = Game(seed: 1, lines: ["move button attic", "toy button bell"])
-  for lesson in ["Rainbow", "Rainbow-gin", "The rainbow's end"] {
-    game.type_lines(["teach button {lesson}", "next"])
-  }
-
-  expect game.strays_of("button") == [
-    `  ########..  75 firm  1. "The rainbow's end" (wished for)`,
-    `  #######...  65 firm  2. "Rainbow-gin" (offends)`,
-    `  ######....  55 firm  3. "Rainbow" (wished for)`,
-  ]
-}
-
 test "a lesson in one emoji isn't taken for a lesson in another" {
   var game = Game(seed: 3, lines: ["teach doom ❤️", "next", "teach doom ☠️", "next"])
   known = game.type_line("look doom").join("\n")
@@ -137,46 +113,6 @@ test "a lesson of nothing but marks is refused as blank, and an emoji isn't" {
   expect game.type_line("teach doom {each("?!", "- & -")}") == ["A phrase needs at least one word."]
   expect game.house.lessons_left() == 2
   expect game.type_line("teach doom 🦜").has(`  Today's lesson: "🦜"`)
-}
-
-test "a bird with the bell says nothing back to its roommates" {
-  var game = Game(seed: 3, lines: ["toy doom bell", "move doom 1"])
-  for _ in 0..10 {
-    expect not game.type_line("next").join(" ").contains("Doom says it back")
-  }
-}
-
-test "three stars lift a reputation of 2.9, and bring the fifth booking" {
-  var game = Game(seed: 9, days: 13)
-  expect game.type_line("diary").has("At 3.0 stars, you can keep up 5 bookings at once.")
-}
-
-test "three stars lower a reputation of 3.1" {
-  var game = Game(seed: 16, days: 8)
-  expect game.house.diary.reputation == 31
-  expect game.type_line("next").any(line => line.starts_with("  3 stars. Reverend Plum"))
-  expect game.house.diary.reputation == 30
-}
-
-// What `look lucky` says of his roommates after these lines. With seed 1, he starts in the parlor
-// with Button and Polly.
-fn luckys_feelings(lines: [Str]) -> Text {
-  var game = Game(seed: 1, lines: lines)
-  look = game.reply_to("look lucky")
-  (_, some(after)) = look.cut_text("falls for rowdy ones. ") else panic("he has feelings")
-  after.cut_text(" From home").0
-}
-
-test "a bird is cooling on those that it's been moved away from" {
-  expect luckys_feelings(["next", "next", "move lucky attic", "next"])
-    == "Cooling on Button and Polly."
-}
-
-test "a bird is cooling on a roommate for as long as it's covered" {
-  expect luckys_feelings(["next", "cover polly"])
-    == "Warming to Button (2 days to go). Cooling on Polly."
-  expect luckys_feelings(["next", "cover polly", "uncover polly"])
-    == "Warming to Button (2 days to go) and Polly (2 days to go)."
 }
 
 test "drills bring back a forgotten vocabulary, one phrase at a time" {
@@ -391,80 +327,6 @@ test "the help and the rules have three examples of coaxing, which do what they 
   expect examples == 3
 }
 
-// Plays the day, and returns the lines that follow the bill at each of its pickups.
-fn Game.next_goodbyes(edit self) -> List<List<Text>> {
-  scenes = @type_line("next").join("\n").split_text("\n\n").filter(part => part.starts_with("--- "))
-  scenes.map(scene => {
-    lines = scene.lines().map(line => copy line)
-    bill = lines.find_where(line => line.contains(" pays £")) else panic("each pickup has a bill")
-    copy lines[bill + 1..]
-  })
-}
-
-const lucky_calls = `    Lucky calls after Polly: "Polly wants a cracker!"`
-const button_calls = `    Button calls after Polly: "Polly wants a cracker!"`
-
-test "admirers call a departing bird's catchphrase, and don't learn it" {
-  var game = Game(seed: 1, days: 6)
-  bill = "  2 stars. Granny Moss pays £21, tips £16 and won't be back."
-  expect game.type_line("next").join("\n").contains("{bill}\n{lucky_calls}\n{button_calls}\n\n")
-
-  strays = game.strays_of("lucky")
-  expect strays.map(line => line.words().get(1)?.to_int() else 0) == [57, 39, 33, 9]
-  expect not strays.any(line => line.contains("Polly wants a cracker!"))
-}
-
-test "goodbyes come in order of cage, and the puzzle doesn't stop one" {
-  var game = Game(seed: 1, days: 6, lines: ["move lucky 2", "toy lucky puzzle"])
-  expect game.next_goodbyes() == [[button_calls, lucky_calls]]
-}
-
-test "an admirer with the bell watches, and a covered one has no goodbye" {
-  var game = Game(seed: 1, days: 6, lines: ["toy lucky bell", "cover button"])
-  expect game.next_goodbyes() == [["    Lucky watches Polly go."]]
-}
-
-test "a covered bird gets goodbyes, but only from its own room" {
-  var game = Game(seed: 1, days: 6, lines: ["move lucky attic", "cover polly"])
-  expect game.next_goodbyes() == [[button_calls]]
-}
-
-test "each of an evening's pickups has its own goodbyes" {
-  var game = Game(seed: 1, days: 9)
-  expect game.next_goodbyes() == [
-    [`    Lucky calls after Button: "We do not bite our friends."`],
-    [`    Morris calls after Doom: "You are not my real dad!"`],
-  ]
-}
-
-test "birds that go home on the same evening don't say goodbye to each other" {
-  var game = Game(seed: 3, days: 6)
-  expect game.next_goodbyes() == [
-    [`    Button calls after Captain: "Hand over the rum!"`],
-    [`    Button calls after Aspirin: "This will only hurt a little."`],
-  ]
-}
-
-test "a sulking admirer watches, and one whose admiration has worn off has no goodbye" {
-  var game = Game(seed: 3, days: 2, lines: ["cover button"])
-  game.pass_days(4)
-  _ = game.type_line("uncover button")
-  expect game.next_goodbyes() == [[], ["    Button watches Aspirin go."]]
-}
-
-// Doom admires Aspirin on sight, but has been in the kitchen all week. Aspirin has the bell, so he
-// says nothing on his last day.
-test "an admirer watches unless it has heard the catchphrase's words, even on the last day" {
-  var game = Game(seed: 3, days: 6)
-  game.type_lines(["move doom 3", "toy aspirin bell"])
-  var taught = copy game
-  expect game.next_goodbyes() == [[], ["    Doom watches Aspirin go."]]
-
-  _ = taught.type_line("teach captain A little hurt will only help this")
-  expect taught.next_goodbyes()
-    == [[], [`    Doom calls after Aspirin: "This will only hurt a little."`]]
-}
-
 test "an owner hears a wish that a mark or an emoji ties to the next word" {
   lesson = each(
     "Rainbow‼\u{fe0f}Yay",
@@ -539,18 +401,6 @@ test "an apostrophe that Unicode calls a letter is no word" {
 
 test "a coax joins at a compound, whichever hyphen it has" {
   expect coaxed("Old sea-dog Sam", "sea\u{2011}dog ahoy") == `"Old sea-dog ahoy"`
-}
-
-test "a list of admired birds that doesn't fit goes on below" {
-  var game = Game(seed: 162, lines: ["next", "next", "next", "toy basil mirror", "drill basil"])
-  expect game.type_line("house").first_items(6) == [
-    "Cage       Bird      Leaves  Firm  Strays  Notes          Admires",
-    "1 parlor   Bradshaw  day 9   4/4   0                      Basil! Biscuit!",
-    "                                                          Button Polly",
-    "2 parlor   Basil     day 9   4/4   0       mirror lesson  Bradshaw! Biscuit!",
-    "                                                          Button Polly",
-    "3 parlor   Biscuit   day 12  4/4   0                      Bradshaw! Basil!",
-  ]
 }
 
 // Button's bill after a lesson on each of her last two days, alone and with the bell.

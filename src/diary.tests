@@ -1,4 +1,5 @@
 import random
+import ./keeper { Game }
 
 // Every stay of a season in which each owner gives these stars.
 fn season(stars: Stars, seed: Int) -> List<Booking> {
@@ -67,4 +68,16 @@ test "steady reviews bring the reputation all the way" {
     reputation = after_review(reputation, 4)
     expect reputation == expected
   }
+}
+
+test "three stars lift a reputation of 2.9, and bring the fifth booking" {
+  var game = Game(seed: 9, days: 13)
+  expect game.type_line("diary").has("At 3.0 stars, you can keep up 5 bookings at once.")
+}
+
+test "three stars lower a reputation of 3.1" {
+  var game = Game(seed: 16, days: 8)
+  expect game.house.diary.reputation == 31
+  expect game.type_line("next").any(line => line.starts_with("  3 stars. Reverend Plum"))
+  expect game.house.diary.reputation == 30
 }

@@ -1,6 +1,7 @@
 import random
 import ./bird { Sound }
 import ./fittings { Cage, Toy }
+import ./keeper { Game }
 import ./mind { Saying }
 import ./phrase { known }
 
@@ -70,4 +71,80 @@ test "a catchphrase outlasts its bird's memory of it" {
   for _ in 0..14 { _ = idol.sleep([]) }
   expect idol.mind.memories.is_empty()
   expect to(idol, [idol, having_heard(catchphrase, :polly, 1)], [:captain]) == [calls(:polly)]
+}
+
+// The rest of these tests play the game.
+
+// Plays the day, and returns the lines that follow the bill at each of its pickups.
+fn Game.next_goodbyes(edit self) -> List<List<Text>> {
+  scenes = @type_line("next").join("\n").split_text("\n\n").filter(part => part.starts_with("--- "))
+  scenes.map(scene => {
+    lines = scene.lines().map(line => copy line)
+    bill = lines.find_where(line => line.contains(" pays £")) else panic("each pickup has a bill")
+    copy lines[bill + 1..]
+  })
+}
+
+const lucky_calls = `    Lucky calls after Polly: "Polly wants a cracker!"`
+const button_calls = `    Button calls after Polly: "Polly wants a cracker!"`
+
+test "admirers call a departing bird's catchphrase, and don't learn it" {
+  var game = Game(seed: 1, days: 6)
+  bill = "  2 stars. Granny Moss pays £21, tips £16 and won't be back."
+  expect game.type_line("next").join("\n").contains("{bill}\n{lucky_calls}\n{button_calls}\n\n")
+
+  strays = game.strays_of("lucky")
+  expect strays.map(line => line.words().get(1)?.to_int() else 0) == [57, 39, 33, 9]
+  expect not strays.any(line => line.contains("Polly wants a cracker!"))
+}
+
+test "goodbyes come in order of cage, and the puzzle doesn't stop one" {
+  var game = Game(seed: 1, days: 6, lines: ["move lucky 2", "toy lucky puzzle"])
+  expect game.next_goodbyes() == [[button_calls, lucky_calls]]
+}
+
+test "an admirer with the bell watches, and a covered one has no goodbye" {
+  var game = Game(seed: 1, days: 6, lines: ["toy lucky bell", "cover button"])
+  expect game.next_goodbyes() == [["    Lucky watches Polly go."]]
+}
+
+test "a covered bird gets goodbyes, but only from its own room" {
+  var game = Game(seed: 1, days: 6, lines: ["move lucky attic", "cover polly"])
+  expect game.next_goodbyes() == [[button_calls]]
+}
+
+test "each of an evening's pickups has its own goodbyes" {
+  var game = Game(seed: 1, days: 9)
+  expect game.next_goodbyes() == [
+    [`    Lucky calls after Button: "We do not bite our friends."`],
+    [`    Morris calls after Doom: "You are not my real dad!"`],
+  ]
+}
+
+test "birds that go home on the same evening don't say goodbye to each other" {
+  var game = Game(seed: 3, days: 6)
+  expect game.next_goodbyes() == [
+    [`    Button calls after Captain: "Hand over the rum!"`],
+    [`    Button calls after Aspirin: "This will only hurt a little."`],
+  ]
+}
+
+test "a sulking admirer watches, and one whose admiration has worn off has no goodbye" {
+  var game = Game(seed: 3, days: 2, lines: ["cover button"])
+  game.pass_days(4)
+  _ = game.type_line("uncover button")
+  expect game.next_goodbyes() == [[], ["    Button watches Aspirin go."]]
+}
+
+// Doom admires Aspirin on sight, but has been in the kitchen all week. Aspirin has the bell, so he
+// says nothing on his last day.
+test "an admirer watches unless it has heard the catchphrase's words, even on the last day" {
+  var game = Game(seed: 3, days: 6)
+  game.type_lines(["move doom 3", "toy aspirin bell"])
+  var taught = copy game
+  expect game.next_goodbyes() == [[], ["    Doom watches Aspirin go."]]
+
+  _ = taught.type_line("teach captain A little hurt will only help this")
+  expect taught.next_goodbyes()
+    == [[], [`    Doom calls after Aspirin: "This will only hurt a little."`]]
 }

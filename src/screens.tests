@@ -1,4 +1,5 @@
 import ./cast
+import ./keeper { Game, button_alone }
 
 // With seed 3, cages 1 to 4 hold Captain, Aspirin, Button and Doom.
 fn after_days(days: Int) -> House {
@@ -9,20 +10,6 @@ fn after_days(days: Int) -> House {
 
 fn House.guest(self, guest: cast.Guest) -> Bird { @bird(guest) else panic("it's here") }
 
-test "the table shows each cage, and marks the idols that are in earshot" {
-  var house = after_days(0)
-  house.arrange(:captain, :cover)
-  house.arrange(:captain, :set_toy(:bell))
-  expect board(house).first_items(6) == [
-    "Cage       Bird     Leaves  Firm  Strays  Notes         Admires",
-    "1 parlor   Captain  day 7   4/4   0       covered bell",
-    "2 parlor   Aspirin  day 7   4/4   0",
-    "3 parlor   Button   day 12  4/4   0                     Aspirin! Doom",
-    "4 kitchen  Doom     day 11  4/4   0                     Aspirin",
-    "5 kitchen  -",
-  ]
-}
-
 test "a look shows the owner's wishes, the bird's idols and each phrase's strength" {
   house = after_days(1)
   lines = look(house, house.guest(:captain))
@@ -31,6 +18,51 @@ test "a look shows the owner's wishes, the bird's idols and each phrase's streng
   expect lines.has(`  ########..  74 firm  "Hand over the rum!"`)
   expect gauge(49, "x") == "  #####.....  49 shaky x"
     and gauge(0, "x") == "  ..........   0 gone  x"
+}
+
+test "strays are numbered from the strongest, and one that would offend is marked" {
+  var game = button_alone()
+  expect game.strays_of("button").first_items(2) == [
+    `  #####.....  47 shaky 1. "Run, you damn donkey!" (offends)`,
+    `  ###.......  23 shaky 2. "You owe me money, sunshine."`,
+  ]
+}
+
+test "each stray that would grant the wish is marked, unless it offends" {
+  var game = Game(seed: 1, lines: ["teach button Rainbow", "next"])
+  expect game.strays_of("button")[0].ends_with(` 1. "Rainbow" (wished for)`)
+
+  game = Game(seed: 1, lines: ["move button attic", "toy button bell"])
+  for lesson in ["Rainbow", "Rainbow-gin", "The rainbow's end"] {
+    game.type_lines(["teach button {lesson}", "next"])
+  }
+
+  expect game.strays_of("button") == [
+    `  ########..  75 firm  1. "The rainbow's end" (wished for)`,
+    `  #######...  65 firm  2. "Rainbow-gin" (offends)`,
+    `  ######....  55 firm  3. "Rainbow" (wished for)`,
+  ]
+}
+
+// What `look lucky` says of his roommates after these lines. With seed 1, he starts in the parlor
+// with Button and Polly.
+fn luckys_feelings(lines: [Str]) -> Text {
+  var game = Game(seed: 1, lines: lines)
+  look = game.reply_to("look lucky")
+  (_, some(after)) = look.cut_text("falls for rowdy ones. ") else panic("he has feelings")
+  after.cut_text(" From home").0
+}
+
+test "a bird is cooling on those that it's been moved away from" {
+  expect luckys_feelings(["next", "next", "move lucky attic", "next"])
+    == "Cooling on Button and Polly."
+}
+
+test "a bird is cooling on a roommate for as long as it's covered" {
+  expect luckys_feelings(["next", "cover polly"])
+    == "Warming to Button (2 days to go). Cooling on Polly."
+  expect luckys_feelings(["next", "cover polly", "uncover polly"])
+    == "Warming to Button (2 days to go) and Polly (2 days to go)."
 }
 
 type BirdAt = Int where 0 <= it < 4

@@ -4,6 +4,7 @@ import ./bird { Bird }
 import ./chatter
 import ./fittings { Cage, Toy, cage_count }
 import ./house { House, Order }
+import ./keeper { Game }
 import ./phrase
 import ./screens
 
@@ -82,4 +83,28 @@ test "the table fits and leaves nothing out, whatever the orders" (seed: Int, ro
 
     _ = house.play_day()
   }
+}
+
+test "the table shows each cage, and marks the idols that are in earshot" {
+  var game = Game(seed: 3, lines: ["cover captain", "toy captain bell"])
+  expect game.type_line("house").first_items(6) == [
+    "Cage       Bird     Leaves  Firm  Strays  Notes         Admires",
+    "1 parlor   Captain  day 7   4/4   0       covered bell",
+    "2 parlor   Aspirin  day 7   4/4   0",
+    "3 parlor   Button   day 12  4/4   0                     Aspirin! Doom",
+    "4 kitchen  Doom     day 11  4/4   0                     Aspirin",
+    "5 kitchen  -",
+  ]
+}
+
+test "a list of admired birds that doesn't fit goes on below" {
+  var game = Game(seed: 162, lines: ["next", "next", "next", "toy basil mirror", "drill basil"])
+  expect game.type_line("house").first_items(6) == [
+    "Cage       Bird      Leaves  Firm  Strays  Notes          Admires",
+    "1 parlor   Bradshaw  day 9   4/4   0                      Basil! Biscuit!",
+    "                                                          Button Polly",
+    "2 parlor   Basil     day 9   4/4   0       mirror lesson  Bradshaw! Biscuit!",
+    "                                                          Button Polly",
+    "3 parlor   Biscuit   day 12  4/4   0                      Bradshaw! Basil!",
+  ]
 }
