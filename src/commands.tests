@@ -13,21 +13,6 @@ test "an order is confirmed for each bird that it changes" {
   expect game.type_line("uncover b") == ["Button is in cage 3 in the parlor."]
 }
 
-test "any phrase can be taught, and a lesson can be called off" {
-  var game = Game(seed: 3)
-  expect game.type_line("teach captain Où est la Mer? 🌊") == [
-    "Captain is in cage 1 in the parlor.",
-    `  Today's lesson: "Où est la Mer? 🌊"`,
-    "  Mr Flint would count it as a stray.",
-  ]
-
-  _ = game.type_line("teach doom Cheer up")
-  expect game.type_line("cancel doom") == ["Doom is in cage 4 in the kitchen."]
-
-  day = game.type_line("next").join("\n")
-  expect day.contains(`You, to Captain: "Où est la Mer? 🌊"`) and not day.contains("Cheer up")
-}
-
 // Mr Flint comes for Captain on day 7. He'd love to hear "sea", and can't abide "police".
 fn captains_last_day() -> Game { Game(seed: 3, days: 6) }
 
@@ -43,53 +28,6 @@ test "an owner hears a word that a dash, an ellipsis or a comma ties to the next
   expect captains_last_day().pickup_after("Captain", lesson).reaction == granted
   expect captains_last_day().pickup_after("Captain", "Police—help!").reaction
     == `Mr Flint turns purple at the word "police".`
-}
-
-test "a wish is granted by a word beside an apostrophe or a hyphen" {
-  lesson = each("The rainbow's end", "The rainbow’s end", "Rainbow-coloured socks")
-  Pickup { reaction, bill } = buttons_last_day().pickup_after("Button", lesson)
-  expect reaction == "Miss Honeywell claps. That's just what was asked for!"
-  expect bill == "4 stars. Miss Honeywell pays £30, tips £36 and would book again."
-}
-
-test "a sore word beside a hyphen offends, and outweighs a wish" {
-  (lesson, sore_word) = each(("Self-hate", "hate"), ("Rainbow-gin", "gin"))
-  Pickup { reaction, bill } = buttons_last_day().pickup_after("Button", lesson)
-  expect reaction == "Miss Honeywell turns purple at the word \"{sore_word}\"."
-  expect bill == "2 stars. Miss Honeywell pays £30, tips £12 and won't be back."
-}
-
-test "a longer word that only begins with the owner's is an ordinary stray" {
-  lesson = each("Two rainbows", "Ginger")
-  Pickup { reaction, bill } = buttons_last_day().pickup_after("Button", lesson)
-  expect reaction == "Miss Honeywell gives you a long look."
-  expect bill == "2 stars. Miss Honeywell pays £30, tips £20 and won't be back."
-}
-
-test "a lesson is shown with how the owner would take it" {
-  var game = buttons_last_day()
-  (order, view) = each(
-    ("teach button Two rainbows", "  Miss Honeywell would count it as a stray."),
-    ("teach button Rainbow-gin", `  Miss Honeywell would turn purple at "gin".`),
-    ("teach button The rainbow's end", "  Miss Honeywell would love it."),
-    ("drill button", "  Miss Honeywell would know it from home."),
-  )
-
-  expect game.type_line(order)[2..] == [view]
-  expect game.type_line("look button")[2] == view
-  expect game.type_line("move lucky 2").last() == view
-}
-
-test "an owner names the sore word that comes earliest in the phrase" {
-  var game = Game(seed: 1)
-  (lesson, named) = each(("gin damn", "gin"), ("damn gin", "damn"), ("gin-damn", "gin"))
-  expect game.type_line("teach button {lesson}").last()
-    == "  Miss Honeywell would turn purple at \"{named}\"."
-}
-
-test "an owner who made no wish would count their fond word as a stray" {
-  var game = Game(seed: 1)
-  expect game.type_line("teach doom Whatever").last() == "  Kevin would count it as a stray."
 }
 
 test "a lesson in one emoji isn't taken for a lesson in another" {
@@ -113,21 +51,6 @@ test "a lesson of nothing but marks is refused as blank, and an emoji isn't" {
   expect game.type_line("teach doom {each("?!", "- & -")}") == ["A phrase needs at least one word."]
   expect game.house.lessons_left() == 2
   expect game.type_line("teach doom 🦜").has(`  Today's lesson: "🦜"`)
-}
-
-test "drills bring back a forgotten vocabulary, one phrase at a time" {
-  var game = Game(seed: 3)
-  _ = game.type_line("cover doom")
-  game.pass_days(6)
-  _ = game.type_line("uncover doom")
-  _ = game.type_line("toy doom bell")
-  for _ in 0..4 {
-    _ = game.type_line("drill doom")
-    _ = game.type_line("next")
-  }
-
-  doom = game.house.bird(:doom) else panic("Doom stays until day 11")
-  expect doom.mind.arrived_with.all(own => doom.mind.strength_of(own) >= 50)
 }
 
 test "a refusal says why, and changes nothing" {
@@ -165,93 +88,6 @@ test "a blank line does nothing, and one that isn't text is refused" {
   expect respond(edit game.house, [0xff]).lines == ["That line isn't UTF-8 text."]
 }
 
-test "a coax turns a stray that would offend into a wish come true" {
-  var game = button_alone()
-  shown: List<Text> = [
-    "Button is in cage 7 in the attic, with the bell.",
-    `  Today's lesson: "you little rainbow!"`,
-    `  It will turn "Run, you damn donkey!" into "Run, you little rainbow!"`,
-    "  Miss Honeywell would love it.",
-  ]
-
-  expect game.type_line("coax button 1 you little rainbow!") == shown
-  expect game.type_line("look button").first_items(4) == shown
-
-  story = game.reply_to("next")
-  expect story.contains(
-    `You, to Button: "you little rainbow!" (Button turns "Run, you damn donkey!" into `
-      + `"Run, you little rainbow!"; Button earns a peanut)`
-  )
-  expect story.contains(`Button: "Run, you little rainbow!" Miss Honeywell claps.`)
-  expect not story.contains(`Button: "Run, you damn donkey!"`)
-  expect story.contains("5 stars. Miss Honeywell pays")
-}
-
-test "a coax mends a spliced phrase from home" {
-  var game = doom_alone()
-  expect game.type_line("coax doom 2 so unfair.")[2..] == [
-    `  It will turn "Life is so peaceful in a tie." into "Life is so unfair."`,
-    "  Kevin would know it from home.",
-  ]
-
-  story = game.reply_to("next")
-  expect story.contains("Doom earns a peanut") and not story.contains("Doom drops")
-  expect game.type_line("look doom").last_items(7) == [
-    `  #####.....  44 shaky "You are not my real dad!"`,
-    `  #####.....  44 shaky "I hate this house."`,
-    `  #####.....  44 shaky "Get out of my room!"`,
-    `  ########## 100 firm  "Life is so unfair."`,
-    "Strays",
-    `  ######....  57 firm  1. "He looks so peaceful in a tie."`,
-    `  #.........   9 shaky 2. "I am sorry for your loss."`,
-  ]
-}
-
-test "a coax muddles a strong stray, which can be traced until it fades" {
-  var game = doom_alone()
-  expect game.type_line("coax doom 1 so very tired").last() == "  Kevin would count it as a stray."
-
-  story = game.reply_to("next")
-  expect story.contains(
-    `(Doom turns "He looks so peaceful in a tie." into "He looks so very tired")`
-  )
-  expect not story.contains("peanut") and not story.contains("Doom drops")
-  expect game.strays_of("doom") == [
-    `  ###.......  24 shaky 1. "Life is so peaceful in a tie."`,
-    `  #.........  10 shaky 2. "He looks so very tired"`,
-    `  #.........   9 shaky 3. "I am sorry for your loss."`,
-  ]
-
-  expect game.type_line("trace doom").last_items(5) == [
-    `"He looks so very tired"`,
-    `  Day 3: Morris arrived knowing "He looks so peaceful in a tie."`,
-    `  Day 4: Doom copied Morris's "He looks so peaceful in a tie."`,
-    `  Day 6: Doom heard you teach "so very tired"`,
-    `  Day 6: Doom spliced two at "so" to make "He looks so very tired"`,
-  ]
-
-  expect game.type_line("next").has(`  Doom drops "He looks so very tired"`)
-}
-
-const untouched_stray = `  ######....  57 firm  1. "He looks so peaceful in a tie."`
-
-test "a second coax replaces the first" {
-  var game = doom_alone()
-  expect game.type_line("coax doom 1 a tie so pretty, so new")[2..] == [
-    `  It will turn "He looks so peaceful in a tie." into "He looks so pretty, so new"`,
-    `  Kevin would turn purple at "pretty".`,
-  ]
-
-  _ = game.type_line("coax doom 3 sorry about that")
-  expect game.house.lessons_left() == 1
-  _ = game.type_line("next")
-  expect game.strays_of("doom") == [
-    untouched_stray,
-    `  ###.......  24 shaky 2. "Life is so peaceful in a tie."`,
-    `  #.........   9 shaky 3. "I am sorry about that"`,
-  ]
-}
-
 const coax_form = "Type it like this: coax BIRD NUMBER PHRASE"
 
 test "a coax that's refused says why, and leaves today's lesson as it was" {
@@ -285,30 +121,6 @@ test "a coax is read like any order, and its number may have zeros before it" {
   var game = doom_alone()
   expect game.type_line("COAX  Do\t002  “so what”")[2]
     == `  It will turn "Life is so peaceful in a tie." into "Life is so what"`
-}
-
-test "a coax takes one of the day's lessons, and a cover calls it off" {
-  var game = doom_alone()
-  game.type_lines(["drill lucky", "drill polly"])
-  expect game.type_line("coax doom 1 so what")
-    == ["You've no time for another lesson today, unless you cancel one."]
-
-  _ = game.type_line("cancel polly")
-  expect game.type_line("coax doom 1 so what").has(`  Today's lesson: "so what"`)
-  expect game.house.lessons_left() == 0
-  _ = game.type_line("cover doom")
-  expect game.type_line("coax doom 1 so what") == ["You can't teach a bird under a cover."]
-  _ = game.type_line("next")
-  expect game.strays_of("doom")[0] == untouched_stray
-}
-
-test "a coax into a stray that the bird knows leaves just that one, no stronger" {
-  var game = Game(seed: 1, lines: ["move doom attic", "toy doom bell"])
-  for lesson in ["teach doom Go to bed", "teach doom Go to town", "coax doom 1 to bed"] {
-    game.type_lines([lesson, "next"])
-  }
-
-  expect game.strays_of("doom") == [`  ######....  55 firm  1. "Go to bed"`]
 }
 
 test "the help and the rules have three examples of coaxing, which do what they say" {

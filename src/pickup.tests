@@ -1,3 +1,4 @@
+import ./keeper { Game, Pickup, buttons_last_day }
 import ./phrase { known }
 
 fn verdict_on(lines: [Str]) -> Verdict {
@@ -85,4 +86,39 @@ test "an owner hears whole words and whole parts, and nothing else" (pieces: [(S
   }
 
   expect verdict_on(["{line}then"]).reactions[0].1 == expected
+}
+
+// The rest of these tests play the game.
+
+test "a wish is granted by a word beside an apostrophe or a hyphen" {
+  lesson = each("The rainbow's end", "The rainbow’s end", "Rainbow-coloured socks")
+  Pickup { reaction, bill } = buttons_last_day().pickup_after("Button", lesson)
+  expect reaction == "Miss Honeywell claps. That's just what was asked for!"
+  expect bill == "4 stars. Miss Honeywell pays £30, tips £36 and would book again."
+}
+
+test "a sore word beside a hyphen offends, and outweighs a wish" {
+  (lesson, sore_word) = each(("Self-hate", "hate"), ("Rainbow-gin", "gin"))
+  Pickup { reaction, bill } = buttons_last_day().pickup_after("Button", lesson)
+  expect reaction == "Miss Honeywell turns purple at the word \"{sore_word}\"."
+  expect bill == "2 stars. Miss Honeywell pays £30, tips £12 and won't be back."
+}
+
+test "a longer word that only begins with the owner's is an ordinary stray" {
+  lesson = each("Two rainbows", "Ginger")
+  Pickup { reaction, bill } = buttons_last_day().pickup_after("Button", lesson)
+  expect reaction == "Miss Honeywell gives you a long look."
+  expect bill == "2 stars. Miss Honeywell pays £30, tips £20 and won't be back."
+}
+
+test "an owner names the sore word that comes earliest in the phrase" {
+  var game = Game(seed: 1)
+  (lesson, named) = each(("gin damn", "gin"), ("damn gin", "damn"), ("gin-damn", "gin"))
+  expect game.type_line("teach button {lesson}").last()
+    == "  Miss Honeywell would turn purple at \"{named}\"."
+}
+
+test "an owner who made no wish would count their fond word as a stray" {
+  var game = Game(seed: 1)
+  expect game.type_line("teach doom Whatever").last() == "  Kevin would count it as a stray."
 }
