@@ -39,6 +39,17 @@ test "a bird under a cover or with the bell says nothing" (seed: Int) {
   expect company_of(birds[0], birds).is_empty() and company_of(birds[2], birds) == [:captain]
 }
 
+test "there's not a peep from a house of covered birds, and they turn glum" {
+  var game = Game(seed: 1, lines: ["cover lucky", "cover button", "cover polly", "cover doom"])
+  lines = game.type_line("next")
+  expect lines[1..4] == ["=== Day 1: overheard ===", "Not a peep all day.", ""]
+  for name in ["Lucky", "Button", "Polly", "Doom"] {
+    expect lines.any(line => line.contains(" {name} ") and line.contains("  covered glum"))
+  }
+
+  expect game.type_line("quit") == ["You close the house before anyone has gone home."]
+}
+
 test "a bird with the bell says nothing back to its roommates" {
   var game = Game(seed: 3, lines: ["toy doom bell", "move doom 1"])
   for _ in 0..10 {

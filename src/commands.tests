@@ -78,6 +78,15 @@ test "a coax that's refused says why, and leaves today's lesson as it was" {
   expect game.type_line(line) == [reply] and game.house.birds == before
 }
 
+test "a coax with several faults is refused for the first" {
+  var game = Game(seed: 1, days: 5, lines: ["cover doom"])
+  expect game.type_line("coax zed x y") == [coax_form]
+  expect game.type_line("coax zed 9 ?!") == ["No bird of that name is here."]
+  expect game.type_line("coax doom 9 ?!") == ["Doom has no stray 9."]
+  expect game.type_line("coax doom 1 ?!") == ["A phrase needs at least one word."]
+  expect game.type_line("coax doom 1 He sings") == ["Those two have no word to join at."]
+}
+
 test "a coax is read like any order, and its number may have zeros before it" {
   var game = doom_alone()
   expect game.type_line("COAX  Do\t002  “so what”")[2]

@@ -95,6 +95,11 @@ test "a lesson is shown with how the owner would take it" {
   expect game.type_line("move lucky 2").last() == view
 }
 
+test "a lesson is judged alone, even if the bird already has a phrase for the wish" {
+  var game = Game(seed: 1, lines: ["teach button Rainbow", "next"])
+  expect game.type_line("teach button My rainbow").last() == "  Miss Honeywell would love it."
+}
+
 fn Game.firm_phrases_of_doom(self) -> Int {
   doom = @house.birds.first_where(bird => bird.guest == :doom) else panic("he stays until day 11")
   doom.mind.arrived_with.count(own => doom.mind.strength_of(own) >= 50)

@@ -122,3 +122,23 @@ test "an owner who made no wish would count their fond word as a stray" {
   var game = Game(seed: 1)
   expect game.type_line("teach doom Whatever").last() == "  Kevin would count it as a stray."
 }
+
+test "a bird that's covered for two weeks sulks, and says nothing at pickup" {
+  var game = Game(seed: 1, lines: ["cover lucky"])
+  game.pass_days(13)
+  row = game.type_line("house")[1]
+  expect ["Lucky", "TONIGHT", "0/4", "covered SULKING"].all(cell => row.contains(cell))
+  expect game.type_line("look lucky").count(line => line.starts_with("  #.........   2 shaky")) == 4
+
+  scene = """
+    --- Honest Sid comes for Lucky, who is sulking ---
+        Lucky says nothing at all.
+      Honest Sid waits in vain for "Put a tenner on the grey!"
+      Honest Sid waits in vain for "Run, you damn donkey!"
+      Honest Sid waits in vain for "You owe me money, sunshine."
+      Honest Sid waits in vain for "Never tell the wife."
+      1 star. Honest Sid pays £42, tips £8 and won't be back.
+    """
+
+  expect game.type_line("next").join("\n").contains(scene)
+}

@@ -121,8 +121,37 @@ test "a trace follows a stray back through a copy and a splice to where its word
   expect origins(house.guest(:doom)) == ["Doom knows no stray phrases."]
 }
 
+test "a trace names the radio" {
+  var game = Game(seed: 2, days: 4)
+  expect game.type_line("trace doom") == [
+    `"Rain is expected in the north."`,
+    `  Day 4: Doom heard the radio say "Rain is expected in the north."`,
+  ]
+}
+
 test "the diary lists the birds on their way too" {
   expect bookings(after_days(1)).has("Lotus    Willow          days 3 to 12")
+}
+
+test "quitting shows the books so far" {
+  var game = Game(seed: 1, days: 7)
+  expect game.type_line("quit").last_items(4) == [
+    "=== The books ===",
+    "Day  Bird   Owner        Stars  Fee  Tip",
+    "7    Polly  Granny Moss  **     £21  £16",
+    "Takings: £37. Reputation: 2.7 stars.",
+  ]
+}
+
+test "the season ends with every stay in the books, and a rank" {
+  var game = Game(seed: 1, days: 34)
+  lines = game.type_line("next")
+  heading = try lines.find("=== The books ===")
+  expect lines[heading + 2..lines.size - 2].size == 15
+  expect lines.last_items(2) == [
+    "Takings: £788. Reputation: 3.3 stars.",
+    "The season is over. People say that you mean well.",
+  ]
 }
 
 test "the rules fit the screen" { expect rules().all(line => line.size <= prose.line_width) }

@@ -127,6 +127,11 @@ test "a lesson of nothing but marks is refused as blank, and an emoji isn't" {
   expect game.type_line("teach doom 🦜").has(`  Today's lesson: "🦜"`)
 }
 
+test "Braille is bare marks, and a direction mark is a control character" {
+  expect view_of("teach doom ⠓⠊") == "A phrase needs at least one word."
+  expect view_of("teach doom hi\u{200f}there") == "No parrot can pronounce a control character."
+}
+
 test "an apostrophe that Unicode calls a letter is no word" {
   expect view_of("teach button \u{2bc}") == "A phrase needs at least one word."
 }
@@ -137,6 +142,11 @@ test "a lesson in one emoji isn't taken for a lesson in another" {
   var game = Game(seed: 3, lines: ["teach doom ❤️", "next", "teach doom ☠️", "next"])
   known = game.type_line("look doom").join("\n")
   expect known.contains(`"❤️"`) and known.contains(`"☠️"`)
+}
+
+test "an emoji is only a mark unless a space parts it from the letters" {
+  expect view_of("teach doom I hate this house🦜,🐶") == "Kevin would know it from home."
+  expect view_of("teach doom I hate this house🦜, 🐶") == "Kevin would count it as a stray."
 }
 
 test "a symbol beside an emoji doesn't make a second stray" {
