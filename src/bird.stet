@@ -4,7 +4,8 @@ import ./cast { Guest }
 import ./fittings { Cage, Room, Toy, room_of }
 import ./lesson { Coax, Lesson }
 import ./mind { Mind, Saying, Source, Utterance }
-import ./phrase { Phrase, Word }
+import ./phrase { Phrase }
+import ./words { Word }
 
 // A bird that isn't smitten at first sight admires another after this many days in its company.
 pub const days_to_admire = 3

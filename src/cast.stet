@@ -1,5 +1,6 @@
 // The parrots who come to stay, and their owners.
-import ./phrase { Phrase, Word }
+import ./phrase { Phrase }
+import ./words { Word }
 
 pub type Manner = rowdy | grand | sweet | gloomy
 

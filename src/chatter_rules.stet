@@ -5,8 +5,9 @@ import ./cast { Guest }
 import ./chatter { Remark }
 import ./fittings { room_of }
 import ./lesson { Coax }
-import ./phrase { Phrase, Word }
+import ./phrase { Phrase }
 import ./mind
+import ./words { Word }
 
 pub spec fn are_different(birds: [Bird]) -> Bool {
   every i, bird in birds {

@@ -3,7 +3,8 @@
 import random { Rng }
 import ./cast { Guest }
 import ./lesson { Coax }
-import ./phrase { Joint, Phrase, Word }
+import ./phrase { Joint, Phrase }
+import ./words { Word }
 
 pub type Strength = Int where 1 <= it <= 100
 

@@ -1,4 +1,5 @@
 import random
+import unicode
 
 fn spliced(first: Str, second: Str, seed: Int = 0) -> Text? {
   var rng = random.new(seed)

@@ -1,5 +1,6 @@
 // What an owner makes of a recital. This module never sees the bird, only what it said.
-import ./phrase { Phrase, Word, parts_of }
+import ./phrase { Phrase }
+import ./words { Word, parts_of }
 
 pub const full_tip = 40
 
