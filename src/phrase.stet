@@ -1,7 +1,7 @@
 // Phrases, and how two of them are spliced.
 import random { Rng }
 import unicode
-import ./words { Word, as_heard, find_span, find_word, is_visible, split_at_pauses }
+import ./words { Word, as_heard, find_word, is_invisible, split_at_pauses }
 
 // A bare mark is punctuation or a symbol that stands alone. It's printed, but isn't a word.
 pub type Phrase {
@@ -25,10 +25,10 @@ pub fn parse(text: Str) -> Phrase {
 
   var opening = "", written = List<Text>()
   for token in tokens {
-    if find_word(token) is not none {
+    if split_at_pauses(token) is some(pieces) {
       if not written.is_empty() { written[written.size - 1].add(" ") }
-      written += split_at_pauses(token)
-    } else if find_span(token, (c, _) => is_visible(c)) is not none {
+      written += pieces
+    } else if not is_invisible(token) {
       if written.is_empty() {
         opening += "{token} "
       } else {
