@@ -70,15 +70,16 @@ pub fn is_joint(first: Phrase, second: Phrase, joint: Joint) -> Bool {
     and first.words[joint.leave] == second.words[joint.enter]
 }
 
+// The words at which a splice may enter this phrase, which are all but its last.
+fn Phrase.entries(self) -> [Word] { @words.first_items(max(@words.size - 1, 0)) }
+
 // Picks one of the places where `first` can run on into `second`, if there is one.
 pub fn find_joint(first: Phrase, second: Phrase, edit rng: Rng) -> Joint? {
   claim if result is some(joint) { is_joint(first, second, joint) }
 
-  if second.words.is_empty() { return none }
-  entries = second.words[..second.words.size - 1]
-  enterable = Set.of(entries)
+  enterable = Set.of(second.entries())
   leave = try pick_position(first.words, edit rng, (at, word) => at > 0 and enterable.has(word))
-  enter = try pick_position(entries, edit rng, (_, word) => word == first.words[leave])
+  enter = try pick_position(second.entries(), edit rng, (_, word) => word == first.words[leave])
   Joint { leave, enter }
 }
 
@@ -98,11 +99,11 @@ pub fn earliest_joint(first: Phrase, second: Phrase) -> Joint? {
     every joint: Joint { not is_joint(first, second, joint) }
   }
 
-  if second.words.is_empty() { return none }
-  entries = second.words[..second.words.size - 1]
-  enterable = Set.of(entries)
+  enterable = Set.of(second.entries())
   for leave, word in first.words {
-    if leave > 0 and enterable.has(word) { return Joint { leave, enter: try entries.find(word) } }
+    if leave > 0 and enterable.has(word) {
+      return Joint { leave, enter: try second.entries().find(word) }
+    }
   }
 
   none
