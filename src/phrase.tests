@@ -1,10 +1,22 @@
 import random
 import unicode
+import ./samples {
+  Link, Mark, Sample, Spoken, Unspoken, model_printed, model_words, run_on, spaced, typed,
+}
 
 fn spliced(first: Str, second: Str, seed: Int = 0) -> Text? {
   var rng = random.new(seed)
   joint = try find_joint(known(first), known(second), edit rng)
   splice(known(first), known(second), joint).quoted()
+}
+
+fn expect_like_model(line: [Sample]) {
+  if model_words(line).is_empty() {
+    expect parse(typed(line)) fails :blank
+  } else {
+    said = parse(typed(line))
+    expect said.words == model_words(line) and said.quoted() == model_printed(line)
+  }
 }
 
 test "capitals, punctuation and spacing don't change how a phrase sounds" {
@@ -14,60 +26,36 @@ test "capitals, punctuation and spacing don't change how a phrase sounds" {
   expect not known("good boy").sounds_like(known("boy good"))
 }
 
-// Words that a reader can tell apart. Many take several code points, and share some of them.
-table Distinct | typed: Str {
-  sea          | "sea"
-  seas         | "sea's"
-  ki           | "कि"
-  kee          | "की"
-  parrot       | "🦜"
-  heart        | "❤\u{fe0f}"
-  skull        | "☠\u{fe0f}"
-  astronaut    | "👩\u{200d}🚀"
-  cook         | "👩\u{200d}🍳"
-  thumb_up     | "👍🏽"
-  thumb_down   | "👎🏽"
-  france       | "🇫🇷"
-  england      | "🏴\u{e0067}\u{e0062}\u{e0065}\u{e006e}\u{e0067}\u{e007f}"
-  scotland     | "🏴\u{e0067}\u{e0062}\u{e0073}\u{e0063}\u{e0074}\u{e007f}"
+type Trimming = Sample where it.sort is :mark | :sign
+type Core = Sample where it.is_spoken() or (it.sort == :picture and it != :skin_tone)
+
+test "two words sound alike just if a reader sees the same word" {
+  wordy = Sample.all.filter(sample => sample.is_spoken() or sample.is_emoji())
+  for one in wordy {
+    for other in wordy {
+      expect known(one.typed).sounds_like(known(other.typed)) == (one.plain == other.plain)
+    }
+  }
 }
 
-// What may stand beside a word without changing it.
-table Trimming | typed: Str {
-  stop         | "."
-  quote        | "“"
-  shriek       | "‼\u{fe0f}"
-  zero_width   | "\u{200b}"
-  soft_hyphen  | "\u{ad}"
-  text_style   | "\u{fe0e}"
+test "no marks or signs around a word change it" (
+  before: [Trimming],
+  word: Core,
+  after: [Trimming],
+) {
+  line: List<Sample> = before + [word] + after
+  expect known(typed(line)).words.has(word.plain)
+  expect_like_model(line)
 }
 
-type Dressed { before: List<Trimming>, word: Distinct, after: List<Trimming> }
-
-fn Dressed.phrase(self) -> Phrase {
-  before = @before.map(trimming => copy trimming.typed).join("")
-  known(before + @word.typed + @after.map(trimming => copy trimming.typed).join(""))
-}
-
-// Whether marks part a ‼️ from the word or from another ‼️, going outward from the word.
-fn has_parted_shriek(outward: [Trimming]) -> Bool {
-  gaps = outward.split_where(trimming => trimming == :shriek)
-  gaps[..gaps.size - 1].any(gap => gap.has(:quote) or gap.count(trimming => trimming == :stop) > 1)
-}
-
-// Marks part two emoji, and ‼️ is one.
-fn Dressed.has_second_word(self) -> Bool {
-  @word is not :sea | :seas | :ki | :kee
-    and (has_parted_shriek(@before.reversed()) or has_parted_shriek(@after))
-}
-
-test "two words sound alike just if a reader sees the same word" (one: Dressed, other: Dressed) {
-  expect (one.phrase().words.size > 1) == one.has_second_word()
-  expect one.phrase().words.has(known(one.word.typed).words[0])
-  if one.has_second_word() or other.has_second_word() { return }
-
-  expect one.phrase().sounds_like(other.phrase()) == (one.word == other.word)
-  expect one.phrase().sounds_like(known(one.word.typed))
+test "every short line has the words that the model finds" {
+  set_time_limit(120s)
+  alphabet = [Sample.letter, :digit, :parrot, :shriek, :stop, :comma, :zero_width, :space]
+  for number in 0..alphabet.size.pow(5) {
+    expect_like_model(
+      List.filled_by(5, at => alphabet[number / alphabet.size.pow(at) % alphabet.size])
+    )
+  }
 }
 
 test "every emoji is a word of its own, and no picture hides a word that it touches" {
@@ -89,104 +77,49 @@ test "every emoji is a word of its own, and no picture hides a word that it touc
   }
 }
 
-// What people type between one word and the next.
-table Gap    | typed: Str {
-  space      | " "
-  stop       | ". "
-  comma      | ","
-  semicolon  | ";"
-  colon      | ":"
-  shout      | "!"
-  question   | "?\""
-  slash      | "/"
-  em_dash    | "—"
-  en_dash    | "–"
-  hyphens    | "--"
-  dots       | "..."
-  ellipsis   | "…"
-  wide_comma | "，"
-  wide_stop  | "。"
-  heart      | "❤\u{fe0f}"
+test "a phrase has the words that were typed, whatever parts them" (links: [Link]) {
+  expect_like_model(run_on(links))
 }
 
-// Each of these is one word, whatever marks it has inside.
-table Whole  | typed: Str {
-  sea        | "sea"
-  possessive | "sea's"
-  compound   | "sea-dog"
-  initials   | "h.m.s"
-  chinese    | "海"
-}
-
-// The words with their gaps, between "so" and "then".
-fn run_on(pieces: [(Whole, Gap)]) -> Text {
-  "so {pieces.map(((word, gap)) => word.typed + gap.typed).join("")}then"
-}
-
-test "a phrase has the words that were typed, whatever parts them" (pieces: [(Whole, Gap)]) {
-  said = known(run_on(pieces))
-  expect said.words[1..said.words.size - 1] == pieces.map(((word, _)) => copy word.typed)
-  expect said.quoted() == "\"{run_on(pieces)}\""
-}
-
-test "a splice reads as the words that it has" (start: [(Whole, Gap)], end: [(Whole, Gap)]) {
-  first = known(run_on(start))
-  second = known(run_on(end))
+test "a splice reads as the words that it has" (start: [Link], end: [Link]) {
+  first = known(typed(run_on(start)))
+  second = known(typed(run_on(end)))
   var rng = random.new(0)
   made = splice(first, second, find_joint(first, second, edit rng) else return)
   expect known(made.quoted()).words == made.words
 }
 
-// What may stand between spaces, and the word that it is, if it's one.
-table Loose | typed: Str          | heard: Str? {
-  sea       | "Sea!"              | "sea"
-  parrot    | "🦜"                | "🦜"
-  heart     | "❤"                 | "❤"
-  shriek    | "‼\u{fe0f}"         | "‼"
-  keycap    | "#\u{fe0f}\u{20e3}" | "#\u{20e3}"
-  skin_tone | "🏽"                | "🏽"
-  shout     | "!"                 | none
-  hyphen    | "-"                 | none
-  ampersand | "&"                 | none
-  hash      | "#"                 | none
-  bracketed | "(…?!)"             | none
-  pounds    | "£\u{200b}"         | none
-  degrees   | "°"                 | none
-  copyright | "©"                 | none
-  arrow     | "↔"                 | none
-  star      | "★"                 | none
+test "marks that stand alone print as typed, but are no part of the phrase" (tokens: [Sample]) {
+  expect_like_model(spaced(tokens))
 }
 
-fn spaced(tokens: [Loose]) -> Text { tokens.map(token => copy token.typed).join(" ") }
+type Visible = Sample where not it.plain.is_blank()
 
-fn words_among(tokens: [Loose]) -> List<Word> {
-  tokens.filter_map(token => token.heard.map(word => copy word))
+// Each token by itself, as in "Sea! 🦜 & ".
+fn shouted(tokens: [Visible]) -> Text {
+  tokens.map(token => "{token.typed}{if token.is_spoken() { "!" } else { "" }} ").join("")
 }
 
-test "marks that stand alone print as typed, but are no part of the phrase" (tokens: [Loose]) {
-  if words_among(tokens).is_empty() {
-    expect parse(spaced(tokens)) fails :blank
-  } else {
-    said = parse(spaced(tokens))
-    expect said.words == words_among(tokens) and said.quoted() == "\"{spaced(tokens)}\""
-  }
-}
-
+// Each phrase has the `shared` token, which may be a word or a bare mark, and may share others.
 test "a splice joins at a shared word, and never at a bare mark" (
-  start: [Loose],
-  end: [Loose],
+  shared: Visible,
+  starts: (List<Visible>, List<Visible>),
+  ends: (List<Visible>, List<Visible>),
   seed: Int,
 ) {
+  start = starts.0 + [shared] + starts.1
+  end = ends.0 + [shared] + ends.1
+
   // It may be printed as any start of the first, a word of both, and the rest of the second.
   var allowed = List<Text>()
   for leave, token in start {
     for enter, other in end {
-      if token != other or token.heard is none { continue }
-      allowed.push("\"- so {spaced(start[..leave] + end[enter..])} then !\"")
+      if token.plain != other.plain or token.sort == :mark { continue }
+      allowed.push("\"- so {shouted(start[..leave + 1] + end[enter + 1..])}then !\"")
     }
   }
 
-  made = spliced("- so {spaced(start)}", "{spaced(end)} then !", seed)
+  made = spliced("- so {shouted(start)}", "{shouted(end)}then !", seed)
   expect if made is some(printed) { allowed.has(printed) } else { allowed.is_empty() }
 }
 
@@ -242,56 +175,19 @@ test "every mark and emoji parts words, but for the few that stand inside one" {
   }
 }
 
-table Edge     | typed: Str | is_digit: Bool {
-  letter       | "a"        | false
-  accented     | "é"        | false
-  chinese      | "海"       | false
-  digit        | "7"        | true
-  arabic_digit | "\u{663}"  | true
-}
+type Between = Unspoken where it != :space
 
-// What may stand between letters or digits, and what a reader sees of it.
-table Between | typed: Str          | seen: Str {
-  hyphen      | "-"                 | "-"
-  no_break    | "\u{2011}"          | "-"
-  apostrophe  | "’"                 | "'"
-  stop        | "."                 | "."
-  comma       | ","                 | ","
-  colon       | ":"                 | ":"
-  slash       | "/"                 | "/"
-  bracket     | "("                 | "("
-  star        | "★"                 | "★"
-  parrot      | "🦜"                | "🦜"
-  skin_tone   | "🏽"                | "🏽"
-  information | "\u{2139}\u{fe0f}"  | "\u{2139}"
-  keycap      | "1\u{fe0f}\u{20e3}" | "1\u{20e3}"
-  zero_width  | "\u{200b}"          | ""
-  soft_hyphen | "\u{ad}"            | ""
-}
-
-fn expect_run(left: Edge, run: [Between], right: Edge) {
-  seen = run.map(mark => copy mark.seen).join("")
-  is_inside = if left.is_digit and right.is_digit {
-    is_inner_in_number(seen)
-  } else {
-    is_inner(seen)
-  }
-
-  marks = run.map(mark => copy mark.typed).join("")
-  expect_words(left.typed, marks, right.typed, is_inside or seen.is_empty())
-}
-
-test "a mark stands inside a word only by itself" (left: Edge, run: [Between], right: Edge) {
-  expect_run(left, run, right)
+test "a mark stands inside a word only by itself" (left: Spoken, run: [Between], right: Spoken) {
+  expect_like_model([left] + run + [right])
 }
 
 test "every pair of marks parts words, unless one is invisible" {
-  for left in Edge.all {
-    for right in Edge.all {
-      for first in Between.all {
-        for second in Between.all { expect_run(left, [first, second], right) }
-      }
-    }
+  set_time_limit(120s)
+  edges = [Sample.letter, :accented, :chinese, :digit, :arabic_digit]
+  (left, right) = (each(edges), each(edges))
+  marks = Sample.all.filter(sample => not sample.is_spoken() and sample != :space)
+  for first in marks {
+    for second in marks { expect_like_model([left, first, second, right]) }
   }
 }
 
@@ -315,43 +211,21 @@ test "every emoji is parted from another by a mark, and is the same word with ma
   }
 }
 
-table Picture | typed: Str          | heard: Str {
-  parrot      | "🦜"                | "🦜"
-  heart       | "❤\u{fe0f}"         | "❤"
-  cook        | "👩\u{200d}🍳"      | "👩🍳"
-  thumb_up    | "👍🏽"                | "👍🏽"
-  france      | "🇫🇷"                | "🇫🇷"
-  information | "\u{2139}\u{fe0f}"  | "\u{2139}"
-  keycap      | "1\u{fe0f}\u{20e3}" | "1\u{20e3}"
-}
-
-// These aren't emoji.
-table Mark   | typed: Str | seen: Str {
-  hyphen     | "\u{2010}" | "-"
-  apostrophe | "\u{2bc}"  | "'"
-  stop       | "."        | "."
-  comma      | ","        | ","
-  star       | "★"        | "★"
-  copyright  | "©"        | "©"
-  zero_width | "\u{200b}" | ""
-}
-
-type Adorned { before: List<Mark>, picture: Picture }
+// A skin tone is left out, since it would change the emoji before it.
+type Emoji = Sample where it.is_emoji() and it != :skin_tone
+type Adorned { before: List<Mark>, emoji: Emoji }
 
 test "a row of emoji is parted just where letters would be" (row: [Adorned], ending: [Mark]) {
-  var line = "", words = List<Word>()
-  for item in row {
-    line += item.before.map(mark => copy mark.typed).join("") + item.picture.typed
-    seen = item.before.map(mark => copy mark.seen).join("")
-    if not words.is_empty() and (seen.is_empty() or is_inner(seen)) {
-      words[words.size - 1] += seen + item.picture.heard
-    } else {
-      words.push(item.picture.heard)
-    }
-  }
+  var line: List<Sample> = [:letter, :space]
+  for item in row { line += item.before + [item.emoji] }
+  expect_like_model(line + ending)
+}
 
-  line += ending.map(mark => copy mark.typed).join("")
-  expect known("so {line}").words[1..] == words
+test "every pair of marks parts two emoji, unless one is invisible" {
+  marks = Sample.all.filter(sample => sample.sort == :mark)
+  for first in marks {
+    for second in marks { expect_like_model([:parrot, first, second, :digit_keycap]) }
+  }
 }
 
 type ApostropheAt = Int where 0 <= it < 6
@@ -442,20 +316,24 @@ test "the shared word is printed with its accents, in any script, and even if it
 }
 
 // Ways to write three words, so that generated phrases often share one.
-table Token  | typed: Str     | heard: Str {
-  accented   | "café"         | "café"
-  shouted    | "¡CAFÉ!"       | "café"
-  combining  | "Cafe\u{301}," | "café"
-  unaccented | "cafe"         | "cafe"
-  bracketed  | "(Cafe)"       | "cafe"
-  noise      | "⁉\u{fe0f}"    | "⁉"
+table Spelling | typed: Str     | heard: Str {
+  accented     | "café"         | "café"
+  shouted      | "¡CAFÉ!"       | "café"
+  combining    | "Cafe\u{301}," | "café"
+  unaccented   | "cafe"         | "cafe"
+  bracketed    | "(Cafe)"       | "cafe"
+  noise        | "⁉\u{fe0f}"    | "⁉"
 }
 
-fn typed(tokens: [Token]) -> Text { tokens.map(token => copy token.typed).join(" ") }
+fn spelled(tokens: [Spelling]) -> Text { tokens.map(token => copy token.typed).join(" ") }
 
-test "a splice prints just the words of its sources" (start: [Token], end: [Token], seed: Int) {
-  first = known("so {typed(start)}")
-  second = known("{typed(end)} then")
+test "a splice prints just the words of its sources" (
+  start: [Spelling],
+  end: [Spelling],
+  seed: Int,
+) {
+  first = known("so {spelled(start)}")
+  second = known("{spelled(end)} then")
   var rng = random.new(seed)
   joint = find_joint(first, second, edit rng) else return
 
