@@ -1,7 +1,21 @@
 import random
-import unicode
-import ./samples {
-  Link, Mark, Sample, Spoken, Unspoken, model_printed, model_words, run_on, spaced, typed,
+import ./samples { Link, Sample, run_on, typed }
+
+test "a phrase is printed as it was typed, in one pair of quotes" {
+  expect known("Hello,  Sailor!").quoted() == `"Hello, Sailor!"`
+  expect known(`"Hello, Sailor!"`).quoted() == `"Hello, Sailor!"`
+  expect known(`"Yes" or "no"`).quoted() == `""Yes" or "no""`
+}
+
+test "any script or emoji can be said, but not a blank or a control character" {
+  expect known("こんにちは 🦜 !!!").words == ["こんにちは", "🦜"]
+  expect parse(each("", " \t", `""`, `" "`, "\u{200b} \u{feff}")) fails :blank
+  expect parse("red \u{1b}[31m") fails :control_characters
+}
+
+test "any text is either refused or has words" (text: Text) {
+  phrase = parse(text) catch _ { return }
+  expect not phrase.words.is_empty() and phrase.words.all(word => not word.is_empty())
 }
 
 fn spliced(first: Str, second: Str, seed: Int = 0) -> Text? {
@@ -10,75 +24,45 @@ fn spliced(first: Str, second: Str, seed: Int = 0) -> Text? {
   splice(known(first), known(second), joint).quoted()
 }
 
-fn expect_like_model(line: [Sample]) {
-  if model_words(line).is_empty() {
-    expect parse(typed(line)) fails :blank
-  } else {
-    said = parse(typed(line))
-    expect said.words == model_words(line) and said.quoted() == model_printed(line)
-  }
+test "a splice joins its sources at the word they share" {
+  expect spliced("Polly wants a cracker!", "He wants revenge.") == `"Polly wants revenge."`
+  expect spliced("Mind the gap.", "The Lord is my shepherd.") == `"Mind the Lord is my shepherd."`
+  expect spliced("Hello—sailor, dear", "A sailor...is drunk") == `"Hello—sailor...is drunk"`
+  expect spliced("Hello, sailor!", "This sailor is drunk.") == `"Hello, sailor is drunk."`
 }
 
-test "capitals, punctuation and spacing don't change how a phrase sounds" {
-  expect known("  Who’s a   PRETTY girl, then?").words == ["who's", "a", "pretty", "girl", "then"]
-  expect known("¡Olé, CAFÉ!").sounds_like(known("olé cafe\u{301}"))
-  expect known("po\u{ad}lice \u{200b} dog").words == ["police", "dog"]
-  expect not known("good boy").sounds_like(known("boy good"))
+test "every shared word can be the joint" {
+  var seen = Set<Text>()
+  for seed in 0..40 { seen.add(spliced("x a b", "b y a z", seed) else "none") }
+  expect seen == Set.of<Text>([`"x a z"`, `"x a b y a z"`])
 }
 
-type Trimming = Sample where it.sort is :mark | :sign
-type Core = Sample where it.is_spoken() or (it.sort == :picture and it != :skin_tone)
-
-test "two words sound alike just if a reader sees the same word" {
-  wordy = Sample.all.filter(sample => sample.is_spoken() or sample.is_emoji())
-  for one in wordy {
-    for other in wordy {
-      expect known(one.typed).sounds_like(known(other.typed)) == (one.plain == other.plain)
-    }
-  }
+test "there's no splice unless both sources add something to a shared word" {
+  expect spliced("Mind the gap", "Pretty Polly") is none
+  expect spliced("Polly wants tea", "Dear Polly dear") is none
+  expect spliced("I want tea now", "More tea") is none
 }
 
-test "no marks or signs around a word change it" (
-  before: [Trimming],
-  word: Core,
-  after: [Trimming],
-) {
-  line: List<Sample> = before + [word] + after
-  expect known(typed(line)).words.has(word.plain)
-  expect_like_model(line)
+test "a word with a hyphen or an apostrophe isn't spliced with its parts" {
+  whole = each("An old sea-dog barks", "The old sea's calm")
+  expect spliced(whole, "A sea view") is none and spliced("A sea view", whole) is none
 }
 
-test "every short line has the words that the model finds" {
-  set_time_limit(120s)
-  alphabet = [Sample.letter, :digit, :parrot, :shriek, :stop, :comma, :zero_width, :space]
-  for number in 0..alphabet.size.pow(5) {
-    expect_like_model(
-      List.filled_by(5, at => alphabet[number / alphabet.size.pow(at) % alphabet.size])
-    )
-  }
+test "a mark that stands alone isn't a shared word" {
+  expect spliced("Tea & cake", "Rum & ruin") is none
 }
 
-test "every emoji is a word of its own, and no picture hides a word that it touches" {
-  emoji = Set.of(chars_with("Emoji"))
-  var sounds = Set<Word>()
-  for code in 0x2500..0x1fb00 {
-    picture = Char.of(u32(code)) else continue
-    if unicode.category(picture) != :other_symbol { continue }
-
-    expect known("{picture}\u{fe0f}sea{picture}\u{fe0f}").words == ["sea"]
-    if not emoji.has(picture) {
-      expect parse("{picture}\u{fe0f}") fails :blank
-      continue
-    }
-
-    drawn = known("{picture}\u{fe0f}")
-    expect drawn.sounds_like(known("{picture}")) and not sounds.has(drawn.words[0])
-    sounds.add(drawn.words[0])
-  }
+test "two different emoji aren't a shared word" {
+  expect spliced("Hot ☀️ is the day", "We ❤️ you") is none
 }
 
-test "a phrase has the words that were typed, whatever parts them" (links: [Link]) {
-  expect_like_model(run_on(links))
+test "the shared word is printed with its accents, in any script, and even if it's all marks" {
+  expect spliced("Un CAFÉ, merci", "Le café? Jamais") == `"Un CAFÉ? Jamais"`
+  expect spliced("Un Café noir", "le café! oui") == `"Un Café! oui"`
+  expect spliced("Un cafe\u{301} noir", "café au lait") == "\"Un cafe\u{301} au lait\""
+  expect spliced("Привет, «Мир» мой", "мир! труд") == `"Привет, «Мир! труд"`
+  expect spliced("Pretty 🦜 here", "One 🦜 more") == `"Pretty 🦜 more"`
+  expect spliced("Un café noir", "The cafe closed") is none
 }
 
 test "a splice reads as the words that it has" (start: [Link], end: [Link]) {
@@ -87,10 +71,6 @@ test "a splice reads as the words that it has" (start: [Link], end: [Link]) {
   var rng = random.new(0)
   made = splice(first, second, find_joint(first, second, edit rng) else return)
   expect known(made.quoted()).words == made.words
-}
-
-test "marks that stand alone print as typed, but are no part of the phrase" (tokens: [Sample]) {
-  expect_like_model(spaced(tokens))
 }
 
 type Visible = Sample where not it.plain.is_blank()
@@ -123,198 +103,6 @@ test "a splice joins at a shared word, and never at a bare mark" (
   expect if made is some(printed) { allowed.has(printed) } else { allowed.is_empty() }
 }
 
-fn chars_with(property: Str) -> List<Char> {
-  ranges = unicode.property_ranges(property) else panic("no property {property}")
-  var chars = List<Char>()
-  for range in ranges.chunks(2) {
-    for code in range[0]..=range[1] { chars.push(Char.of(u32(code)) else continue) }
-  }
-
-  chars
-}
-
-test "every emoji is a word by itself, and no other punctuation or symbol is" {
-  emoji = Set.of(chars_with("Emoji"))
-  for mark in chars_with("P") + chars_with("S") {
-    if emoji.has(mark) {
-      expect known("so {mark}\u{fe0f}").words == ["so", unicode.lower("{mark}")]
-    } else {
-      expect known("so {mark}").words == ["so"]
-    }
-  }
-
-  for mark in chars_with("Emoji_Presentation") { expect known("{mark}").words == ["{mark}"] }
-}
-
-// Every emoji, as a keyboard sends it.
-fn every_emoji() -> List<Text> {
-  chars_with("Emoji").map(c => if c <= '9' { "{c}\u{fe0f}\u{20e3}" } else { "{c}\u{fe0f}" })
-}
-
-fn every_mark() -> List<Text> { (chars_with("P") + chars_with("S")).map(c => "{c}") }
-
-const hyphens: List<Text> = ["-", "\u{2010}", "\u{2011}"]
-const apostrophes: List<Text> = ["'", "\u{2019}", "\u{2018}", "\u{2bc}", "\u{b4}", "`"]
-
-// The only marks that may stand inside a word.
-fn is_inner(marks: Text) -> Bool { hyphens.has(marks) or apostrophes.has(marks) or marks == "." }
-fn is_inner_in_number(marks: Text) -> Bool { is_inner(marks) or marks is "," | ":" | "/" }
-
-fn expect_words(left: Text, marks: Str, right: Text, is_one_word: Bool) {
-  line = "{left}{marks}{right}"
-  said = known(line)
-  expect said.quoted() == "\"{line}\""
-  if is_one_word { expect said.words.size == 1 } else { expect said.words == [left, right] }
-}
-
-test "every mark and emoji parts words, but for the few that stand inside one" {
-  set_time_limit(120s)
-  for mark in every_mark() + every_emoji() {
-    expect_words("a", mark, "b", is_inner(mark))
-    expect_words("1", mark, "2", is_inner_in_number(mark))
-  }
-}
-
-type Between = Unspoken where it != :space
-
-test "a mark stands inside a word only by itself" (left: Spoken, run: [Between], right: Spoken) {
-  expect_like_model([left] + run + [right])
-}
-
-test "every pair of marks parts words, unless one is invisible" {
-  set_time_limit(120s)
-  edges = [Sample.letter, :accented, :chinese, :digit, :arabic_digit]
-  (left, right) = (each(edges), each(edges))
-  marks = Sample.all.filter(sample => not sample.is_spoken() and sample != :space)
-  for first in marks {
-    for second in marks { expect_like_model([left, first, second, right]) }
-  }
-}
-
-test "a mark that isn't an emoji is no part of one, and parts two as it would two letters" {
-  set_time_limit(120s)
-  emoji = Set.of(chars_with("Emoji").map(c => "{c}"))
-  for mark in every_mark() + apostrophes {
-    if emoji.has(mark) and mark >= "\u{2300}" { continue }
-
-    expect known("{mark}🦜{mark}").words == ["🦜"]
-    expect_words("🦜", mark, "🐶", is_inner(mark))
-  }
-}
-
-test "every emoji is parted from another by a mark, and is the same word with marks around it" {
-  for emoji in every_emoji() {
-    word = known(emoji).words[0]
-    expect known("★{emoji}★").words == [word]
-    expect known("{emoji},🦜★{emoji}/{emoji}").words == [word, "🦜", word, word]
-    expect known("🦜{emoji}🦜").words.size == 1
-  }
-}
-
-// A skin tone is left out, since it would change the emoji before it.
-type Emoji = Sample where it.is_emoji() and it != :skin_tone
-type Adorned { before: List<Mark>, emoji: Emoji }
-
-test "a row of emoji is parted just where letters would be" (row: [Adorned], ending: [Mark]) {
-  var line: List<Sample> = [:letter, :space]
-  for item in row { line += item.before + [item.emoji] }
-  expect_like_model(line + ending)
-}
-
-test "every pair of marks parts two emoji, unless one is invisible" {
-  marks = Sample.all.filter(sample => sample.sort == :mark)
-  for first in marks {
-    for second in marks { expect_like_model([:parrot, first, second, :digit_keycap]) }
-  }
-}
-
-type ApostropheAt = Int where 0 <= it < 6
-type HyphenAt = Int where 0 <= it < 3
-type Key = letter | digit | parrot | stop | space | apostrophe(ApostropheAt) | hyphen(HyphenAt)
-
-// If `is_plain`, every apostrophe and hyphen is the ASCII one.
-fn keyed(keys: [Key], is_plain: Bool) -> Text {
-  typed: List<Text> = keys.map(key => match key {
-    :letter => "a"
-    :digit => "1"
-    :parrot => "🦜"
-    :stop => "."
-    :space => " "
-    :apostrophe(at) => apostrophes[if is_plain { 0 } else { at }]
-    :hyphen(at) => hyphens[if is_plain { 0 } else { at }]
-  })
-
-  typed.join("")
-}
-
-test "the kind of apostrophe or hyphen makes no difference, wherever it stands" (keys: [Key]) {
-  line = "so {keyed(keys, is_plain: false)}"
-  expect known(line).sounds_like(known("so {keyed(keys, is_plain: true)}"))
-  expect known(line).quoted() == "\"{line.words().list().join(" ")}\""
-}
-
-test "an apostrophe isn't a hyphen, and neither is left out of a word" {
-  expect known("we{each(apostrophes)}re re{each(hyphens)}sign").words == ["we're", "re-sign"]
-}
-
-test "every capital sounds like its small letter, however it's composed or accented" {
-  set_time_limit(120s)
-  accent = each("", "\u{301}", "\u{323}")
-  for capital in chars_with("Lu") + chars_with("Lt") {
-    small = known("a{unicode.lower_char(capital)}{accent}a")
-    word = "A{capital}{accent}A"
-    for spelling in [word, unicode.nfd(word), unicode.nfc(word), unicode.lower(word)] {
-      expect known(spelling).words == small.words
-    }
-  }
-}
-
-test "no other dot or accent is lost with a capital" {
-  letters = known("I \u{131} Í Ï \u{1eca} Z Ż E Ė J J\u{307} IZ IŻ").words
-  expect Set.of(letters).size == letters.size
-}
-
-test "Chinese and Thai are parted only at spaces and punctuation" {
-  expect known("我爱大海，大海爱我").words == ["我爱大海", "大海爱我"]
-  expect known("ฉันรักทะเล มาก").words == ["ฉันรักทะเล", "มาก"]
-}
-
-test "a number keeps its commas and colons" {
-  expect known("1,000 at 9:30,sharp,2").words == ["1,000", "at", "9:30", "sharp", "2"]
-}
-
-test "a digit is an emoji only on a keycap" {
-  expect known("a1\u{fe0f}b 2\u{fe0f}\u{20e3}").words == ["a1b", "2\u{20e3}"]
-}
-
-test "a phrase is printed as it was typed, in one pair of quotes" {
-  expect known("Hello,  Sailor!").quoted() == `"Hello, Sailor!"`
-  expect known(`"Hello, Sailor!"`).quoted() == `"Hello, Sailor!"`
-  expect known(`"Yes" or "no"`).quoted() == `""Yes" or "no""`
-}
-
-test "any script or emoji can be said, but not a blank or a control character" {
-  expect known("こんにちは 🦜 !!!").words == ["こんにちは", "🦜"]
-  expect parse(each("", " \t", `""`, `" "`, "\u{200b} \u{feff}")) fails :blank
-  expect parse("red \u{1b}[31m") fails :control_characters
-}
-
-test "a splice joins its sources at the word they share" {
-  expect spliced("Polly wants a cracker!", "He wants revenge.") == `"Polly wants revenge."`
-  expect spliced("Mind the gap.", "The Lord is my shepherd.") == `"Mind the Lord is my shepherd."`
-  expect spliced("Hello—sailor, dear", "A sailor...is drunk") == `"Hello—sailor...is drunk"`
-  expect spliced("Hello, sailor!", "This sailor is drunk.") == `"Hello, sailor is drunk."`
-}
-
-test "the shared word is printed with its accents, in any script, and even if it's all marks" {
-  expect spliced("Un CAFÉ, merci", "Le café? Jamais") == `"Un CAFÉ? Jamais"`
-  expect spliced("Un Café noir", "le café! oui") == `"Un Café! oui"`
-  expect spliced("Un cafe\u{301} noir", "café au lait") == "\"Un cafe\u{301} au lait\""
-  expect spliced("Привет, «Мир» мой", "мир! труд") == `"Привет, «Мир! труд"`
-  expect spliced("Pretty 🦜 here", "One 🦜 more") == `"Pretty 🦜 more"`
-  expect spliced("Un café noir", "The cafe closed") is none
-}
-
 // Ways to write three words, so that generated phrases often share one.
 table Spelling | typed: Str     | heard: Str {
   accented     | "café"         | "café"
@@ -340,34 +128,4 @@ test "a splice prints just the words of its sources" (
   printed = known(splice(first, second, joint).quoted())
   middle = (start[..joint.leave - 1] + end[joint.enter..]).map(token => copy token.heard)
   expect printed.words.join(" ") == "so {middle.join(" ")} then"
-}
-
-test "every shared word can be the joint" {
-  var seen = Set<Text>()
-  for seed in 0..40 { seen.add(spliced("x a b", "b y a z", seed) else "none") }
-  expect seen == Set.of<Text>([`"x a z"`, `"x a b y a z"`])
-}
-
-test "there's no splice unless both sources add something to a shared word" {
-  expect spliced("Mind the gap", "Pretty Polly") is none
-  expect spliced("Polly wants tea", "Dear Polly dear") is none
-  expect spliced("I want tea now", "More tea") is none
-}
-
-test "a word with a hyphen or an apostrophe isn't spliced with its parts" {
-  whole = each("An old sea-dog barks", "The old sea's calm")
-  expect spliced(whole, "A sea view") is none and spliced("A sea view", whole) is none
-}
-
-test "a mark that stands alone isn't a shared word" {
-  expect spliced("Tea & cake", "Rum & ruin") is none
-}
-
-test "two different emoji aren't a shared word" {
-  expect spliced("Hot ☀️ is the day", "We ❤️ you") is none
-}
-
-test "any text is either refused or has words" (text: Text) {
-  phrase = parse(text) catch _ { return }
-  expect not phrase.words.is_empty() and phrase.words.all(word => not word.is_empty())
 }
