@@ -192,7 +192,7 @@ pub fn Bird.hear(edit self, sound: Sound, day: Int, edit rng: Rng) -> Response? 
   response = @respond(sound, edit rng)
   @mind.hear(sound.saying, if response == :copies { source_of(sound.voice) } else { none }, day)
   if sound.voice == :lesson(@guest) {
-    @mind.reward(sound.saying.phrase, :treat)
+    @mind.reward(sound.saying.phrase, :peanut)
   } else if sound.voice is :bird(_) and response is some(:copies | :echoes) {
     // The speaker is delighted to hear its own words back.
     @mind.reward(sound.saying.phrase, :reaction)

@@ -30,7 +30,7 @@ fn admired_lines(house: House, bird: Bird, width: Int) -> List<Text> {
 
 // No line passes 79 columns, and every cage, note and admired bird is in its place.
 pub fn expect_whole_table(house: House) {
-  lines = screens.board(house)
+  lines = screens.house_screen(house)
   for line in lines { expect unicode.display_width(line) <= 79 }
 
   column = lines[0].size - "Admires".size

@@ -130,7 +130,7 @@ pub spec fn has_listened(was: Bird, now: Bird, remarks: [Remark]) -> Bool {
       is_learned = has_learned(was.guest, words, remarks)
       is_rewarded = got_reaction(was.guest, words, remarks)
       if has_lost(was.guest, words, remarks) {
-        now.mind.has_phrase(words) == is_learned and now.mind.is_marked(words) == is_rewarded
+        now.mind.has_phrase(words) == is_learned and now.mind.got_reaction(words) == is_rewarded
       } else {
         now.mind.follows(was.mind, words, is_learned, is_rewarded)
       }
@@ -152,12 +152,13 @@ pub spec fn has_spent_day(was: Bird, now: Bird, birds: [Bird], remarks: [Remark]
 
 // By the next morning, a phrase that got a reaction is no weaker, and any other is weaker or gone.
 // A stray that was coaxed away counts as one that the bird didn't know in the morning.
-// The old mark is never set: an arrival has none, each night clears them, and no order sets one.
+// No reaction is ever left from before: an arrival has none, each night clears them, and no order
+// gives one.
 pub spec fn fares_fairly(words: [Word], was: Bird, now: Bird, remarks: [Remark]) -> Bool {
   is_kept = was.mind.has_phrase(words) and not has_lost(was.guest, words, remarks)
-  not now.mind.is_marked(words)
+  not now.mind.got_reaction(words)
     and (knows_after(was, words, remarks) or not now.mind.has_phrase(words))
-    and if got_reaction(was.guest, words, remarks) or (is_kept and was.mind.is_marked(words)) {
+    and if got_reaction(was.guest, words, remarks) or (is_kept and was.mind.got_reaction(words)) {
       now.mind.has_phrase(words)
         and (not is_kept or now.mind.strength(words) >= was.mind.strength(words))
     } else {

@@ -74,11 +74,11 @@ fn obey(edit house: House, line: [u8]) -> Reply {
     :drill => give_order(edit house, verb, rest, (bird, _) => :set_lesson(weakest_phrase(bird)))
     :coax => give_coax(edit house, rest)
     :cancel => give_order(edit house, verb, rest, (_, _) => :set_lesson(none))
-    :look => Reply { lines: screens.look(house, read_bird(house, verb, rest).0) }
-    :trace => Reply { lines: screens.origins(read_bird(house, verb, rest).0) }
-    :diary => Reply { lines: screens.bookings(house) }
+    :look => Reply { lines: screens.look_screen(house, read_bird(house, verb, rest).0) }
+    :trace => Reply { lines: screens.trace_screen(read_bird(house, verb, rest).0) }
+    :diary => Reply { lines: screens.diary_screen(house) }
     :rules => Reply { lines: screens.rules() }
-    :house => Reply { lines: screens.board(house) }
+    :house => Reply { lines: screens.house_screen(house) }
     :help => Reply { lines: help() }
     :quit => Reply { lines: screens.closing(house), is_last: true }
   }

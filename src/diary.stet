@@ -140,7 +140,7 @@ pub spec fn reviewed(reputation: Int, stars: Int) -> Int {
 }
 
 // Ends a stay. The owner's stars move the reputation a third of the way, or at least a tenth.
-pub fn Diary.check_out(edit self, guest: Guest, stars: Stars) {
+pub fn Diary.record_pickup(edit self, guest: Guest, stars: Stars) {
   proved require is_booked(guest, @bookings)
 
   // A review pulls the reputation toward itself unless they're equal, and never past itself.

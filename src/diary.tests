@@ -7,7 +7,7 @@ fn season(stars: Stars, seed: Int) -> List<Booking> {
   var diary = Diary(edit rng), stays = List<Booking>()
   for day in 1..=last_day {
     for booking in diary.bookings.filter(booking => booking.leaves == day) {
-      diary.check_out(booking.guest, stars)
+      diary.record_pickup(booking.guest, stars)
       stays.push(booking)
     }
 
@@ -49,16 +49,16 @@ test "a review moves the reputation a third of the way" {
   bookings =
     [Guest.polly, :doom].map(guest => Booking { guest, arrives: 1, leaves: 7, has_wish: false })
   var diary = Diary { bookings, waiting: [] }
-  diary.check_out(:polly, 5)
+  diary.record_pickup(:polly, 5)
   expect diary.reputation == 37
-  diary.check_out(:doom, 1)
+  diary.record_pickup(:doom, 1)
   expect diary.reputation == 28 and diary.waiting == [:polly]
 }
 
 fn after_review(reputation: Reputation, stars: Stars) -> Reputation {
   booking = Booking { guest: :polly, arrives: 1, leaves: 7, has_wish: false }
   var diary = Diary { bookings: [booking], reputation, waiting: [] }
-  diary.check_out(:polly, stars)
+  diary.record_pickup(:polly, stars)
   diary.reputation
 }
 

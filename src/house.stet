@@ -49,7 +49,7 @@ pub type House {
     @diary.is_client(guest) == not is_put_off(guest, @departures)
   }
   // Only playing a day changes what a bird knows, whom it admires, the diary or the books.
-  claim every method except [play_day, check_out, pick_up] { is_only_rearranged(old self, self) }
+  claim every method except [play_day, pick_up_all, pick_up] { is_only_rearranged(old self, self) }
 
 spec fn is_only_rearranged(was: House, now: House) -> Bool {
   now.day == was.day
@@ -264,7 +264,7 @@ pub fn House.play_day(edit self) -> DayReport {
     }
   }
 
-  departures = @check_out()
+  departures = @pick_up_all()
   prove every left in departures { is_honest(left, old @birds, remarks) }
   spec stayers = @birds
   forgotten = settle(edit @birds, company)
@@ -408,7 +408,7 @@ fn free_cage(birds: [Bird], room: Room? = none) -> Cage? {
   none
 }
 
-fn House.check_out(edit self) -> List<Departure> {
+fn House.pick_up_all(edit self) -> List<Departure> {
   claim @departures == old @departures + result and @day == old @day
   claim result.map(left => left.booking)
     == (old @diary.bookings).filter(booking => booking.leaves == @day)
@@ -458,8 +458,8 @@ fn House.pick_up(edit self, booking: Booking) -> Departure {
 
   at = @birds.find_where(bird => bird.guest == booking.guest)
     else panic("a bird stays until it's picked up")
-  departure = send_home(@birds.remove(at), booking, edit @rng)
-  @diary.check_out(booking.guest, departure.verdict.stars)
+  departure = recite_to_owner(@birds.remove(at), booking, edit @rng)
+  @diary.record_pickup(booking.guest, departure.verdict.stars)
   @departures.push(departure)
 
   // This bird leaves the cages and the diary together, and only its owner can have been put off.
@@ -481,7 +481,7 @@ fn House.pick_up(edit self, booking: Booking) -> Departure {
   departure
 }
 
-fn send_home(bird: Bird, booking: Booking, edit rng: Rng) -> Departure {
+fn recite_to_owner(bird: Bird, booking: Booking, edit rng: Rng) -> Departure {
   // The owner reacts only to phrases that the bird knows, whose words it brought or has heard.
   claim every (said, _) in result.verdict.reactions {
     bird.mind.knows(said) and mind.traces_back(said, bird.mind.arrived_with, bird.mind.heard)

@@ -15,7 +15,7 @@ pub const splice_strength = 20
 
 const arrival_strength = 80
 const copy_strength = 25
-const lesson_gain = 50
+const peanut_gain = 50
 const reaction_gain = 14
 const own_fade = 6
 const stray_fade = 10
@@ -132,12 +132,12 @@ pub spec fn Mind.strength(self, words: [Word]) -> Int {
 }
 
 // The phrase has had a reaction since the last night.
-pub spec fn Mind.is_marked(self, words: [Word]) -> Bool {
+pub spec fn Mind.got_reaction(self, words: [Word]) -> Bool {
   @place(words) is some(at) and @memories[at].got_reaction
 }
 
-// How one phrase may change by day. It's gained only by being learned, it's marked and strengthened
-// only by a reaction, and it's never weakened.
+// How one phrase may change by day. It's gained only by being learned, it's strengthened and kept
+// from fading only by a reaction, and it's never weakened.
 pub spec fn Mind.follows(
   self,
   was: Mind,
@@ -146,7 +146,7 @@ pub spec fn Mind.follows(
   is_rewarded: Bool,
 ) -> Bool {
   @has_phrase(words) == (was.has_phrase(words) or is_learned)
-    and @is_marked(words) == (was.is_marked(words) or is_rewarded)
+    and @got_reaction(words) == (was.got_reaction(words) or is_rewarded)
     and @strength(words) >= was.strength(words)
     and (@strength(words) == was.strength(words) or is_rewarded or not was.has_phrase(words))
 }
@@ -179,7 +179,7 @@ fn Mind.new_memory(self, saying: Saying, source: Source, strength: Strength, day
 
 pub table Reward | gain: Int {
   reaction       | reaction_gain
-  treat          | lesson_gain
+  peanut         | peanut_gain
 }
 
 // Strengthens a phrase that the bird knows, and keeps it from fading tonight.
@@ -241,7 +241,7 @@ pub fn Mind.turn(edit self, coax: Coax, day: Int) {
     @memories.push(@new_memory(saying, :splice(coax.splice), strength, day))
   }
 
-  if coax.earns_peanut { @reward(coax.turned, :treat) }
+  if coax.earns_peanut { @reward(coax.turned, :peanut) }
 }
 
 // `splice` is there if the bird has only just made the phrase up.
@@ -338,10 +338,11 @@ fn Memory.after_night(self) -> Memory? {
   Memory { ..self, strength: try Strength.of(@strength - fade), got_reaction: false }
 }
 
-// A night leaves a marked phrase as it was, weakens any other, and clears the marks.
+// A night leaves a phrase that got a reaction as it was, weakens any other, and clears the day's
+// reactions.
 pub spec fn Mind.has_slept_on(self, words: [Word], was: Mind) -> Bool {
-  not @is_marked(words)
-    and if was.is_marked(words) or not was.has_phrase(words) {
+  not @got_reaction(words)
+    and if was.got_reaction(words) or not was.has_phrase(words) {
       @strength(words) == was.strength(words)
     } else {
       @strength(words) < was.strength(words)

@@ -72,7 +72,7 @@ test "a coax that earns a peanut leaves the result as a lesson in it would" {
   for _ in 0..each(0, 10, 14) { _ = coaxed.sleep() }
   var taught = copy coaxed
   taught.hear(Saying { phrase: turned }, :lesson, 3)
-  taught.reward(turned, :treat)
+  taught.reward(turned, :peanut)
 
   coaxed.overhear("Polly wants a divorce")
   coaxed.be_coaxed("Polly wants a divorce", ending)

@@ -30,10 +30,12 @@ pub fn morning(house: House) -> List<Text> {
     if booking.arrives == house.day { lines += narration.arrival(booking) + [""] }
   }
 
-  lines + board(house) + ["What now? (\"next\" plays the day, and \"help\" lists the commands.)"]
+  lines
+    + house_screen(house)
+    + ["What now? (\"next\" plays the day, and \"help\" lists the commands.)"]
 }
 
-pub fn board(house: House) -> List<Text> {
+pub fn house_screen(house: House) -> List<Text> {
   var rows: List<List<Text>> = [["Cage", "Bird", "Leaves", "Firm", "Strays", "Notes", "Admires"]]
   for cage in 1..=cage_count {
     place: List<Text> = ["{cage} {room_of(cage).name}"]
@@ -118,7 +120,7 @@ fn mood_word(bird: Bird) -> Text {
   if bird.is_sulking() { "SULKING" } else if bird.mood <= glum { "glum" } else { "chirpy" }
 }
 
-pub fn look(house: House, bird: Bird) -> List<Text> {
+pub fn look_screen(house: House, bird: Bird) -> List<Text> {
   booking = house.booking(bird)
   owner = bird.guest.owner()
   var lines = setup(house, bird)
@@ -135,14 +137,14 @@ pub fn look(house: House, bird: Bird) -> List<Text> {
   if not strays.is_empty() { lines.push("Strays") }
   for at, stray in strays {
     said = stray.saying.phrase
-    mark = stray_mark(pickup.foresee(expected, said))
-    lines.push(gauge(stray.strength, "{at + 1}. {said.quoted()}{mark}"))
+    label = stray_label(pickup.foresee(expected, said))
+    lines.push(gauge(stray.strength, "{at + 1}. {said.quoted()}{label}"))
   }
 
   lines
 }
 
-table stray_mark(reaction: Reaction) -> Str {
+table stray_label(reaction: Reaction) -> Str {
   :scandalized(_)       => " (offends)"
   :delighted            => " (wished for)"
   :familiar or :puzzled => ""
@@ -177,7 +179,7 @@ fn admiration(house: House, bird: Bird) -> Text {
   text
 }
 
-pub fn origins(bird: Bird) -> List<Text> {
+pub fn trace_screen(bird: Bird) -> List<Text> {
   var lines = List<Text>()
   for memory in bird.mind.memories {
     if memory.is_own { continue }
@@ -200,7 +202,7 @@ fn tell(step: Step) -> Text {
   }
 }
 
-pub fn bookings(house: House) -> List<Text> {
+pub fn diary_screen(house: House) -> List<Text> {
   var rows: List<List<Text>> = [["Bird", "Owner", "Stay"]]
   for booking in house.diary.bookings.sorted_by(booking => booking.leaves) {
     rows.push([booking.guest.called, booking.guest.owner().name, narration.dates(booking)])

@@ -12,7 +12,7 @@ fn House.guest(self, guest: cast.Guest) -> Bird { @bird(guest) else panic("it's 
 
 test "a look shows the owner's wishes, the bird's idols and each phrase's strength" {
   house = after_days(1)
-  lines = look(house, house.guest(:captain))
+  lines = look_screen(house, house.guest(:captain))
   expect lines[2].starts_with(`  Can't abide "police", "arrest" or "court". Would love`)
   expect lines.join(" ").contains("Warming to Aspirin (2 days to")
   expect lines.has(`  ########..  74 firm  "Hand over the rum!"`)
@@ -20,7 +20,7 @@ test "a look shows the owner's wishes, the bird's idols and each phrase's streng
     and gauge(0, "x") == "  ..........   0 gone  x"
 }
 
-test "strays are numbered from the strongest, and one that would offend is marked" {
+test "strays are numbered from the strongest, and one that would offend is labeled" {
   var game = button_alone()
   expect game.strays_of("button").first_items(2) == [
     `  #####.....  47 shaky 1. "Run, you damn donkey!" (offends)`,
@@ -28,7 +28,7 @@ test "strays are numbered from the strongest, and one that would offend is marke
   ]
 }
 
-test "each stray that would grant the wish is marked, unless it offends" {
+test "each stray that would grant the wish is labeled, unless it offends" {
   var game = Game(seed: 1, lines: ["teach button Rainbow", "next"])
   expect game.strays_of("button")[0].ends_with(` 1. "Rainbow" (wished for)`)
 
@@ -117,8 +117,8 @@ test "a trace follows a stray back through a copy and a splice to where its word
       Day 5: Button copied Aspirin's "Take off your liver."
     """
 
-  expect origins(house.guest(:button)).join("\n").contains(story)
-  expect origins(house.guest(:doom)) == ["Doom knows no stray phrases."]
+  expect trace_screen(house.guest(:button)).join("\n").contains(story)
+  expect trace_screen(house.guest(:doom)) == ["Doom knows no stray phrases."]
 }
 
 test "a trace names the radio" {
@@ -130,7 +130,7 @@ test "a trace names the radio" {
 }
 
 test "the diary lists the birds on their way too" {
-  expect bookings(after_days(1)).has("Lotus    Willow          days 3 to 12")
+  expect diary_screen(after_days(1)).has("Lotus    Willow          days 3 to 12")
 }
 
 test "quitting shows the books so far" {
