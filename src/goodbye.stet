@@ -4,7 +4,7 @@ import ./cast { Guest }
 import ./chatter { Remark }
 import ./chatter_rules { has_listened }
 import ./fittings { cage_count, room_of }
-import ./house { are_apart }
+import ./house_rules { are_apart }
 import ./phrase { Phrase }
 
 // With no `call`, the admirer only watches.
