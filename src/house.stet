@@ -1,5 +1,5 @@
 // The whole game: the birds in their cages, and a day from morning to night.
-part house/arrivals, house/orders, house/pickups
+part house/arrivals, house/lemmas, house/orders, house/pickups
 
 import random { Rng }
 import ./bird { Bird }
@@ -10,8 +10,8 @@ import ./diary { Booking, Diary }
 import ./fittings { Cage, Room, Toy, cage_count, room_of }
 import ./goodbye { Goodbye }
 import ./house_rules {
-  are_apart, is_among, is_due, is_here, is_honest, is_only_rearranged, is_put_off, is_recited_by,
-  reputation_after,
+  are_all_seen_off, are_apart, has_right_goodbyes, is_accounted_for, is_among, is_due, is_here,
+  is_honest, is_only_rearranged, is_put_off, is_recited_by, reputation_after,
 }
 import ./lesson { Coax, Lesson }
 import ./mind { Memory }
@@ -102,82 +102,36 @@ pub fn House.play_day(edit self) -> DayReport {
 
   // Each pickup's goodbyes go by the birds as they were just before the day was played.
   spec leaving = old @leaving()
-  claim every left in result.departures {
-    any idol in old @birds {
-      idol.guest == left.booking.guest
-        and result.goodbyes.get(idol.guest) is some(goodbyes)
-        and goodbye.are_right(goodbyes, idol, old @birds, leaving, result.remarks)
-    }
-  }
+  claim every left in result.departures { has_right_goodbyes(left, result, old @birds, leaving) }
 
-  // The report explains how each bird that stays has changed. An arrival starts with just its own
-  // vocabulary, and has heard nothing.
-  claim every bird in @birds {
-    if is_here(bird.guest, old @birds) {
-      any was in old @birds { has_spent_day(was, bird, old @birds, result.remarks) }
-    } else {
-      bird.is_fresh()
-    }
-  }
+  // The report explains how each bird that stays has changed, and an arrival starts afresh.
+  claim every bird in @birds { is_accounted_for(bird, old @birds, result.remarks) }
 
   day = @day
-  company = Map.of(@birds, bird => (bird.guest, chatter.company_of(bird, @birds)))
-  prove every bird in @birds { company.get(bird.guest) == chatter.company_of(bird, @birds) }
+  company = company_of_each(@birds)
   remarks = chatter.talk(edit @birds, day, edit @rng)
   spec evening = @birds
   goodbyes = @goodbyes()
-  prove every at, idol in old @birds {
-    if leaving.has(idol.guest) {
-      goodbyes.has(idol.guest)
-        and goodbye.are_right(goodbyes[idol.guest], idol, old @birds, leaving, remarks)
-    }
-  } by {
-    if leaving.has(idol.guest) {
-      goodbye.go_by_the_morning(goodbyes[idol.guest], at, old @birds, evening, leaving, remarks)
-    }
-  }
-
   departures = @pick_up_all()
-  prove every left in departures { is_honest(left, old @birds, remarks) }
   spec stayers = @birds
   forgotten = settle(edit @birds, company)
-
-  // A bird that stays has listened to the day's talk, and then slept.
-  prove every at, bird in @birds {
-    any was in old @birds { has_spent_day(was, bird, old @birds, remarks) }
-  } by {
-    if evening.find_where(other => identical(other, stayers[at])) is some(i) {
-      chatter_rules.day_and_night(
-        (old @birds)[i],
-        stayers[at],
-        bird,
-        old @birds,
-        company[bird.guest],
-        remarks,
-      )
-    }
-  }
-
-  // No bird that went home tonight is among tomorrow's arrivals.
-  prove every guest: Guest {
-    is_here(guest, @birds) == is_due(guest, @diary.bookings, day)
-  }
-
-  prove every booking in @diary.bookings { (old @diary.bookings).has(booking) }
-  prove every booking in @diary.bookings {
-    booking.arrives <= day or not is_here(booking.guest, old @birds)
-  }
-
+  spec night = @birds
   new_booking = @diary.answer_phone(day, edit @rng)
-  prove every guest: Guest {
-    if is_here(guest, old @birds) and is_due(guest, @diary.bookings, day + 1) {
-      is_here(guest, @birds)
-    }
-  }
-
   @day += 1
   check_in(edit @birds, @diary, @day)
+
+  proof recitals_are_honest(departures, old @birds, evening, remarks)
+  proof goodbyes_are_right(goodbyes, old @birds, evening, leaving, remarks)
+  proof stayers_have_spent_day(old @birds, evening, stayers, night, company, remarks)
+  proof arrivals_are_new(old self, night, @birds, @diary.bookings)
   DayReport { day, remarks, departures, goodbyes, forgotten, new_booking }
+}
+
+fn company_of_each(birds: [Bird]) -> Map<Guest, List<Guest>> {
+  proved require are_apart(birds)
+  claim every bird in birds { result.get(bird.guest) == chatter.company_of(bird, birds) }
+
+  Map.of(birds, bird => (bird.guest, chatter.company_of(bird, birds)))
 }
 
 // Puts each bird to sleep, given its company that day. Returns what they have forgotten.

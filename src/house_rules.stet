@@ -4,7 +4,8 @@ import ./cast { Guest }
 import ./chatter { Remark }
 import ./chatter_rules
 import ./diary { Booking }
-import ./house { Departure, House }
+import ./goodbye { Goodbye }
+import ./house { DayReport, Departure, House }
 import ./mind
 
 pub spec fn are_apart(birds: [Bird]) -> Bool {
@@ -56,5 +57,43 @@ pub spec fn is_recited_by(left: Departure, bird: Bird) -> Bool {
   bird.guest == left.booking.guest and every (said, _) in left.verdict.reactions {
     bird.mind.has_phrase(said.words)
       and mind.traces_back(said, bird.mind.arrived_with, bird.mind.heard)
+  }
+}
+
+// Each bird that's leaving has its goodbyes.
+pub spec fn are_all_seen_off(
+  birds: [Bird],
+  goodbyes: Map<Guest, List<Goodbye>>,
+  leaving: [Guest],
+  remarks: [Remark],
+) -> Bool {
+  every idol in birds {
+    if leaving.has(idol.guest) {
+      goodbyes.has(idol.guest)
+        and goodbye.are_right(goodbyes[idol.guest], idol, birds, leaving, remarks)
+    }
+  }
+}
+
+pub spec fn has_right_goodbyes(
+  left: Departure,
+  report: DayReport,
+  morning: [Bird],
+  leaving: [Guest],
+) -> Bool {
+  any idol in morning {
+    idol.guest == left.booking.guest
+      and report.goodbyes.get(idol.guest) is some(goodbyes)
+      and goodbye.are_right(goodbyes, idol, morning, leaving, report.remarks)
+  }
+}
+
+// A bird that was here in the morning has changed as the remarks say. An arrival has just its own
+// vocabulary, and has heard nothing.
+pub spec fn is_accounted_for(bird: Bird, morning: [Bird], remarks: [Remark]) -> Bool {
+  if is_here(bird.guest, morning) {
+    any was in morning { chatter_rules.has_spent_day(was, bird, morning, remarks) }
+  } else {
+    bird.is_fresh()
   }
 }

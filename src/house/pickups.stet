@@ -29,11 +29,7 @@ fn House.leaving(self) -> List<Guest> {
 // The day's talk changes only minds, so the rooms, covers, toys, moods and admiration are still the
 // morning's.
 fn House.goodbyes(self) -> Map<Guest, List<Goodbye>> {
-  claim every idol in @birds {
-    if @leaving().has(idol.guest) {
-      result.has(idol.guest) and goodbye.are_right(result[idol.guest], idol, @birds, @leaving(), [])
-    }
-  }
+  claim are_all_seen_off(@birds, result, @leaving(), [])
 
   leaving = @leaving()
   var goodbyes = Map<Guest, List<Goodbye>>()
