@@ -3,7 +3,8 @@ import random { Rng }
 import ./bird { Bird, Response, Sound }
 import ./cast { Guest }
 import ./chatter_rules {
-  are_different, has_fair_responses, has_listened, has_missed_nothing, has_taken_in, is_possible,
+  are_different, has_fair_responses, has_listened, has_missed_nothing, has_taken_in, is_fair_turn,
+  is_possible,
 }
 import ./fittings { room_of }
 import ./mind { Saying, Splice }
@@ -79,16 +80,7 @@ fn plan_turns(birds: [Bird], edit rng: Rng) -> List<Turn> {
 
 fn take_turn(edit birds: [Bird], turn: Turn, day: Int, edit rng: Rng) -> Remark? {
   proved require are_different(birds) and may_take(turn, birds)
-  claim every at, bird in birds {
-    if result is some(remark) {
-      has_taken_in((old birds)[at], bird, remark)
-        and has_missed_nothing((old birds)[at], bird, [remark])
-    } else {
-      has_listened((old birds)[at], bird, [])
-    }
-  }
-
-  claim if result is some(remark) { is_possible(remark, old birds, []) }
+  claim is_fair_turn(old birds, birds, result)
 
   match turn {
     :lesson(at) => {
@@ -106,16 +98,7 @@ fn take_turn(edit birds: [Bird], turn: Turn, day: Int, edit rng: Rng) -> Remark?
 
 fn speak(edit birds: [Bird], at: Size, day: Int, edit rng: Rng) -> Remark? {
   proved require are_different(birds) and may_take(:speech(at), birds)
-  claim every i, bird in birds {
-    if result is some(remark) {
-      has_taken_in((old birds)[i], bird, remark)
-        and has_missed_nothing((old birds)[i], bird, [remark])
-    } else {
-      has_listened((old birds)[i], bird, [])
-    }
-  }
-
-  claim if result is some(remark) { is_possible(remark, old birds, []) }
+  claim is_fair_turn(old birds, birds, result)
 
   said = try birds[at].speak(day, edit rng)
   sound = Sound { room: birds[at].room(), voice: :bird(birds[at].guest), saying: said.saying }

@@ -137,6 +137,19 @@ pub spec fn has_listened(was: Bird, now: Bird, remarks: [Remark]) -> Bool {
     }
 }
 
+// A turn makes one possible remark, which explains all that has changed in the birds. Or it makes
+// none, and they learn nothing.
+pub spec fn is_fair_turn(before: [Bird], after: [Bird], made: Remark?) -> Bool {
+  after.size == before.size
+    and if made is some(remark) {
+      is_possible(remark, before, []) and every at, bird in after {
+        has_taken_in(before[at], bird, remark) and has_missed_nothing(before[at], bird, [remark])
+      }
+    } else {
+      every at, bird in after { has_listened(before[at], bird, []) }
+    }
+}
+
 // How a bird has changed from one morning to the next, in a house that held these birds.
 pub spec fn has_spent_day(was: Bird, now: Bird, birds: [Bird], remarks: [Remark]) -> Bool {
   now.is_placed_like(was)

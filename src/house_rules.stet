@@ -53,6 +53,7 @@ pub spec fn is_honest(left: Departure, birds: [Bird], remarks: [Remark]) -> Bool
   }
 }
 
+// The owner reacts only to phrases that the bird knows, whose words it brought or has heard.
 pub spec fn is_recited_by(left: Departure, bird: Bird) -> Bool {
   bird.guest == left.booking.guest and every (said, _) in left.verdict.reactions {
     bird.mind.has_phrase(said.words)

@@ -114,10 +114,8 @@ fn House.pick_up(edit self, booking: Booking) -> Departure {
 }
 
 fn recite_to_owner(bird: Bird, booking: Booking, edit rng: Rng) -> Departure {
-  // The owner reacts only to phrases that the bird knows, whose words it brought or has heard.
-  claim every (said, _) in result.verdict.reactions {
-    bird.mind.knows(said) and mind.traces_back(said, bird.mind.arrived_with, bird.mind.heard)
-  }
+  proved require bird.guest == booking.guest
+  claim is_recited_by(result, bird)
 
   Departure(booking, bird.is_sulking(), bird.mind.recite(bird.is_sulking(), edit rng))
 }
