@@ -104,6 +104,10 @@ pub fn Bird.admires(self, other: Guest) -> Bool {
   other != @guest and @days_until_admiring(other) == 0
 }
 
+pub fn Bird.idols_among(self, birds: [Bird]) -> List<Guest> {
+  birds.map(other => other.guest).filter(other => @admires(other))
+}
+
 pub type Voice = bird(Guest) | lesson(pupil: Guest) | radio
 pub data Sound { room: Room, voice: Voice, saying: Saying }
 

@@ -115,9 +115,16 @@ pub fn Mind.strength_of(self, wanted: Phrase) -> Int {
   if @position_of(wanted) is some(at) { @memories[at].strength } else { 0 }
 }
 
-// The keeper numbers these from 1. They're strongest first, and then in the order learned.
-pub fn Mind.strays(self) -> List<Memory> {
-  @memories.filter(memory => not memory.is_own).sorted_by(memory => -memory.strength)
+// The keeper numbers these from 1. They're strongest first, and then in the order learned. They're
+// borrowed, since a phrase may be very long.
+pub fn Mind.strays(self) -> List<read Memory> {
+  var strays = List<read Memory>()
+  for memory in @memories {
+    if not memory.is_own { strays.push(memory) }
+  }
+
+  strays.sort_by(memory => -memory.strength)
+  strays
 }
 
 // Claims name a phrase by its words, since that's all that a bird hears of it.

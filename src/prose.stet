@@ -4,11 +4,14 @@ import unicode/wrapping
 
 pub const line_width = 79
 
-// Breaks a paragraph into lines, each with the same indent.
+// Breaks a paragraph into lines of at most `width` columns.
+pub fn fill(text: Str, width: Int) -> List<Text> {
+  wrapping.at_spaces(text, F64(width), word => F64(unicode.display_width(word)))
+}
+
+// Breaks a paragraph into lines that fit the screen, each with the same indent.
 pub fn wrap(text: Str, indent: Size = 0) -> List<Text> {
-  rows =
-    wrapping.at_spaces(text, F64(line_width - indent), word => F64(unicode.display_width(word)))
-  rows.map(row => " ".repeat(indent) + row)
+  fill(text, line_width - indent).map(row => " ".repeat(indent) + row)
 }
 
 // As in "a, b and c".

@@ -3,7 +3,7 @@ import unicode
 import ./bird { Bird, days_to_admire }
 import ./chatter
 import ./diary
-import ./fittings { Room, Toy, cage_count, room_of }
+import ./fittings { Cage, Room, Toy, cage_count, room_of }
 import ./house { House }
 import ./mind { Step }
 import ./narration
@@ -37,39 +37,42 @@ pub fn morning(house: House) -> List<Text> {
 
 pub fn house_screen(house: House) -> List<Text> {
   var rows: List<List<Text>> = [["Cage", "Bird", "Leaves", "Firm", "Strays", "Notes", "Admires"]]
-  for cage in 1..=cage_count {
-    place: List<Text> = ["{cage} {room_of(cage).name}"]
-    rows.push(
-      place + if house.bird_in(cage) is some(bird) { bird_cells(house, bird) } else { ["-"] }
-    )
-  }
+  for cage in 1..=cage_count { rows.push(cage_row(house, cage)) }
 
   lessons = house.lessons_left().with_noun("lesson", "lessons")
   summary = "Reputation {tenths(house.diary.reputation)} stars, takings £{house.takings()}"
-  wrap_last_column(table_lines(rows)) + ["{summary}, {lessons} left today."]
+  table_lines(fit_to_screen(rows)) + ["{summary}, {lessons} left today."]
 }
 
-// What doesn't fit goes on below, under the last heading. This counts a byte as a column, since the
-// table of cages is all ASCII.
-fn wrap_last_column(lines: [Text]) -> List<Text> {
-  column = (lines[0].find_last(' ') else panic("the table has several headings")) + 1
-  lines.flat_map(line => {
-    if line.size <= prose.line_width { return [line] }
+// The last column has the width that the others leave, and what doesn't fit there goes on in rows
+// of its own. This counts a byte as a column, since the table of cages is all ASCII.
+fn fit_to_screen(take rows: List<List<Text>>) -> List<List<Text>> {
+  last = rows[0].size - 1
+  var widths = List.filled(last, 0)
+  for row in rows {
+    for at, cell in row.first_items(last) { widths[at] = max(widths[at], cell.size) }
+  }
 
-    var wrapped = wrap(line[column..], column)
-    wrapped[0] = line[..column] + wrapped[0][column..]
-    wrapped
-  })
+  width_left = prose.line_width - widths.sum(width => width + column_gap)
+  var fitted = List<List<Text>>()
+  for row in take rows {
+    if row.size > last and row[last].size > width_left {
+      pieces = prose.fill(row[last], width_left)
+      fitted.push(row[..last] + [pieces[0]])
+      for piece in pieces[1..] { fitted.push(List.filled(last, "") + [piece]) }
+    } else {
+      fitted.push(row)
+    }
+  }
+
+  fitted
 }
 
-fn table_lines(rows: [List<Text>]) -> List<Text> {
-  unicode.format_table(rows, []).lines().map(line => copy line)
-}
-
-fn bird_cells(house: House, bird: Bird) -> List<Text> {
+fn cage_row(house: House, cage: Cage) -> List<Text> {
+  place = "{cage} {room_of(cage).name}"
+  bird = house.bird_in(cage) else return [place, "-"]
   leaves = house.booking(bird).leaves
   firm = bird.mind.memories.count(memory => memory.is_own and memory.strength >= mind.firm)
-  strays = bird.mind.memories.count(memory => not memory.is_own)
 
   var notes = List<Text>()
   if bird.is_covered { notes.push("covered") }
@@ -78,16 +81,24 @@ fn bird_cells(house: House, bird: Bird) -> List<Text> {
   if bird.mood <= glum { notes.push(mood_word(bird)) }
 
   company = chatter.company_of(bird, house.birds)
-  idols = house.birds.map(other => other.guest).filter(other => bird.admires(other))
+  idols = bird.idols_among(house.birds)
 
   [
+    place,
     bird.guest.called,
     if leaves == house.day { "TONIGHT" } else { "day {leaves}" },
     "{firm}/{bird.mind.arrived_with.size}",
-    "{strays}",
+    "{bird.mind.strays().size}",
     notes.join(" "),
     idols.map(idol => "{idol.called}{if company.has(idol) { "!" } else { "" }}").join(" "),
   ]
+}
+
+// `unicode.format_table` puts this many spaces between columns.
+const column_gap = 2
+
+fn table_lines(rows: [List<Text>]) -> List<Text> {
+  unicode.format_table(rows, []).lines().map(line => copy line)
 }
 
 pub fn placement(bird: Bird) -> Text {
@@ -158,12 +169,11 @@ fn gauge(strength: Size, label: Str) -> Text {
 
 fn admiration(house: House, bird: Bird) -> Text {
   company = chatter.company_of(bird, house.birds)
-  var idols = List<Text>(), warming = List<Text>(), cooling = List<Text>()
+  idols = bird.idols_among(house.birds).map(idol => copy idol.called)
+  var warming = List<Text>(), cooling = List<Text>()
   for other in house.birds {
     days = bird.days_until_admiring(other.guest)
-    if bird.admires(other.guest) {
-      idols.push(other.guest.called)
-    } else if 0 < days < days_to_admire {
+    if 0 < days < days_to_admire {
       if company.has(other.guest) {
         warming.push("{other.guest.called} ({days.with_noun("day", "days")} to go)")
       } else {
