@@ -2,36 +2,19 @@
 import unicode
 import ./bird { Bird }
 import ./fittings { Cage, Room, Toy, cage_count }
+import ./help
 import ./house { House, Order, Refusal }
 import ./lesson { Uncoaxable }
 import ./narration
 import ./phrase { Phrase, Unsayable }
 import ./prose { series }
 import ./screens
+import ./verbs { Verb }
 
 pub data Reply { lines: List<Text>, is_last: Bool = false }
 
 // Why a line was refused.
 data Mistake { message: Text }
-
-table Verb | operands: Str        | purpose: Str {
-  next     | ""                   | "play the day"
-  move     | "BIRD CAGE|ROOM"     | "change cages, trading with any bird that's there"
-  cover    | "BIRD"               | "it says and hears nothing until it's uncovered"
-  uncover  | "BIRD"               | "take the cover off"
-  toy      | "BIRD TOY|none"      | "give it the mirror, the bell or the puzzle"
-  teach    | "BIRD PHRASE"        | "give it a lesson today in any phrase you like"
-  drill    | "BIRD"               | "give it a lesson in its weakest phrase from home"
-  coax     | "BIRD NUMBER PHRASE" | "give it a lesson in a new ending for a stray"
-  cancel   | "BIRD"               | "call off its lesson"
-  look     | "BIRD"               | "show what it knows, how well, and whom it admires"
-  trace    | "BIRD"               | "show where its stray phrases came from"
-  house    | ""                   | "show the cages"
-  diary    | ""                   | "show the bookings"
-  rules    | ""                   | "explain parrots"
-  help     | ""                   | "show this list"
-  quit     | ""                   | "close the house and see the books"
-}
 
 pub fn respond(edit house: House, line: [u8]) -> Reply {
   // A line that's refused changes nothing, whether it's the house or the reading that refuses it.
@@ -77,9 +60,9 @@ fn obey(edit house: House, line: [u8]) -> Reply {
     :look => Reply { lines: screens.look_screen(house, read_bird(house, verb, rest).0) }
     :trace => Reply { lines: screens.trace_screen(read_bird(house, verb, rest).0) }
     :diary => Reply { lines: screens.diary_screen(house) }
-    :rules => Reply { lines: screens.rules() }
+    :rules => Reply { lines: help.rules_screen() }
     :house => Reply { lines: screens.house_screen(house) }
-    :help => Reply { lines: help() }
+    :help => Reply { lines: help.help_screen() }
     :quit => Reply { lines: screens.closing(house), is_last: true }
   }
 }
@@ -90,13 +73,7 @@ fn first_word(text: Str) -> (Text, Str) {
   (word.lower_ascii(), unicode.trim(rest))
 }
 
-fn Verb.form(self) -> Text { "{@name} {@operands}".trim() }
-
 fn usage(verb: Verb) -> Mistake { Mistake { message: "Type it like this: {verb.form()}" } }
-
-fn help() -> List<Text> {
-  Verb.all.map(verb => "  {verb.form().pad_end(25)}{verb.purpose}") + screens.coax_help()
-}
 
 fn next_day(edit house: House) -> Reply {
   story = narration.day(house.play_day())

@@ -1,5 +1,5 @@
 // Reading what the keeper types. What an order then does is tested with its subject.
-import ./keeper { Game, button_alone, doom_alone }
+import ./keeper { Game, doom_alone }
 
 test "an order is confirmed for each bird that it changes" {
   var game = Game(seed: 3)
@@ -91,20 +91,4 @@ test "a coax is read like any order, and its number may have zeros before it" {
   var game = doom_alone()
   expect game.type_line("COAX  Do\t002  “so what”")[2]
     == `  It will turn "Life is so peaceful in a tie." into "Life is so what"`
-}
-
-test "the help and the rules have three examples of coaxing, which do what they say" {
-  var game = doom_alone()
-  page = game.type_line(each("help", "rules"))
-  expect page.all(line => line.size <= prose.line_width)
-
-  var examples = 0
-  for at, line in page {
-    operands = line.cut_text(": coax ").1 else continue
-    game = if operands.starts_with("button") { button_alone() } else { doom_alone() }
-    expect game.type_line("coax {operands}")[2] == page[at + 1].replace("  turns", "It will turn")
-    examples += 1
-  }
-
-  expect examples == 3
 }

@@ -2,6 +2,7 @@
 import cli
 import io
 import ./commands
+import ./help
 import ./house { House }
 import ./screens
 
@@ -18,7 +19,7 @@ fn print_lines(lines: [Text]) {
 
 fn play(seed: Int) {
   var house = House(seed), input = io.stdin()
-  print_lines(screens.welcome(seed) + screens.morning(house))
+  print_lines(help.welcome(seed) + screens.morning(house))
   while input.read_line() is some(line) {
     reply = commands.respond(edit house, line)
     print_lines(reply.lines)

@@ -153,14 +153,3 @@ test "the season ends with every stay in the books, and a rank" {
     "The season is over. People say that you mean well.",
   ]
 }
-
-test "the rules fit the screen" { expect rules().all(line => line.size <= prose.line_width) }
-
-test "the rules say which words an owner hears" {
-  expect rules().join(" ").contains("a whole part of one between hyphens or apostrophes")
-}
-
-test "the rules explain goodbyes" {
-  text = rules().join(" ")
-  expect text.contains("calls out its catchphrase") and text.contains("only watches it go")
-}
