@@ -40,31 +40,57 @@ table explain(refusal: Refusal) -> Str {
 }
 
 fn obey(edit house: House, line: [u8]) -> Reply {
-  text = line.utf8() else fail Mistake { message: "That line isn't UTF-8 text." }
-  (word, rest) = first_word(text)
-  if word.is_empty() { return Reply { lines: [] } }
+  claim if fails { identical(house, old house) }
 
-  verb = Verb.from_name(word)
-    else fail Mistake { message: "That isn't a command. \"help\" lists them." }
-  if verb.operands.is_empty() and not rest.is_empty() { fail usage(verb) }
+  text = line.utf8() else fail Mistake { message: "That line isn't UTF-8 text." }
+  Command { verb, name, digits, rest } = read_command(text) else return Reply { lines: [] }
   match verb {
     :next => next_day(edit house)
-    :move => give_order(edit house, verb, rest, (_, place) => read_move(place))
-    :cover => give_order(edit house, verb, rest, (_, _) => :cover)
-    :uncover => give_order(edit house, verb, rest, (_, _) => :uncover)
-    :toy => give_order(edit house, verb, rest, (_, toy) => :set_toy(read_toy(toy)))
-    :teach => give_order(edit house, verb, rest, (_, said) => :set_lesson(phrase.parse(said)))
-    :drill => give_order(edit house, verb, rest, (bird, _) => :set_lesson(weakest_phrase(bird)))
-    :coax => give_coax(edit house, rest)
-    :cancel => give_order(edit house, verb, rest, (_, _) => :set_lesson(none))
-    :look => Reply { lines: screens.look_screen(house, read_bird(house, verb, rest).0) }
-    :trace => Reply { lines: screens.trace_screen(read_bird(house, verb, rest).0) }
+    :move => give_order(edit house, name, _ => read_move(rest))
+    :cover => give_order(edit house, name, _ => :cover)
+    :uncover => give_order(edit house, name, _ => :uncover)
+    :toy => give_order(edit house, name, _ => :set_toy(read_toy(rest)))
+    :teach => give_order(edit house, name, _ => :set_lesson(phrase.parse(rest)))
+    :drill => give_order(edit house, name, bird => :set_lesson(weakest_phrase(bird)))
+    :coax =>
+      give_order(edit house, name, bird => :coax(read_stray(bird, digits), phrase.parse(rest)))
+    :cancel => give_order(edit house, name, _ => :set_lesson(none))
+    :look => Reply { lines: screens.look_screen(house, read_bird(house, name)) }
+    :trace => Reply { lines: screens.trace_screen(read_bird(house, name)) }
+    :house => Reply { lines: screens.house_screen(house) }
     :diary => Reply { lines: screens.diary_screen(house) }
     :rules => Reply { lines: help.rules_screen() }
-    :house => Reply { lines: screens.house_screen(house) }
     :help => Reply { lines: help.help_screen() }
     :quit => Reply { lines: screens.closing(house), is_last: true }
   }
+}
+
+// A line that has the form of its verb. An operand that the verb doesn't take is empty.
+data Command { verb: Verb, name: Text = "", digits: Text = "", rest: Str = "" }
+
+// Returns none for a blank line. This doesn't look at the house, so a line of the wrong form is
+// told what to type before any other fault is found.
+fn read_command(line: Str) -> Command? {
+  var (word, unread) = first_word(line)
+  if word.is_empty() { return none }
+
+  verb = Verb.from_name(word)
+    else fail Mistake { message: "That isn't a command. \"help\" lists them." }
+  var command = Command { verb }
+  for operand in verb.operands {
+    if unread.is_empty() { fail usage(verb) }
+    match operand {
+      :bird => (command.name, unread) = first_word(unread)
+      :number => (command.digits, unread) = first_word(unread)
+      :place | :toy | :phrase => command.rest = replace(edit unread, "")
+    }
+  }
+
+  if not unread.is_empty() or not command.digits.bytes.all(byte => byte.is_digit()) {
+    fail usage(verb)
+  }
+
+  command
 }
 
 // Returns the first word in lower case, and the rest as it was typed.
@@ -84,13 +110,10 @@ fn next_day(edit house: House) -> Reply {
   }
 }
 
-// Reads a bird's name, or the start of it, and returns the bird and the rest of the line.
-fn read_bird(house: House, verb: Verb, operands: Str) -> (Bird, Str) {
-  (name, rest) = first_word(operands)
-  if name.is_empty() or rest.is_empty() != (verb.operands == "BIRD") { fail usage(verb) }
-
+// Reads a bird's name, or the start of it.
+fn read_bird(house: House, name: Str) -> Bird {
   match house.birds.filter(bird => bird.guest.name.starts_with(name)) {
-    [bird] => (bird, rest)
+    [bird] => bird
     [] => fail Mistake { message: "No bird of that name is here." }
     several => {
       names = several.map(bird => copy bird.guest.called)
@@ -99,15 +122,10 @@ fn read_bird(house: House, verb: Verb, operands: Str) -> (Bird, Str) {
   }
 }
 
-fn give_order<E>(
-  edit house: House,
-  verb: Verb,
-  operands: Str,
-  read_order: fn(Bird, Str) -> Order fails E,
-) -> Reply {
-  (bird, rest) = read_bird(house, verb, operands)
+fn give_order<E>(edit house: House, name: Str, read_order: fn(Bird) -> Order fails E) -> Reply {
+  bird = read_bird(house, name)
   before = house.birds.map(other => screens.placement(other))
-  house.arrange(bird.guest, read_order(bird, rest))
+  house.arrange(bird.guest, read_order(bird))
 
   // An order can affect a second bird, as when two trade cages.
   var lines = List<Text>()
@@ -134,16 +152,6 @@ fn read_toy(typed: Str) -> Toy? {
 
   toys = series(Toy.all.map(toy => copy toy.name))
   Toy.from_name(name) else fail Mistake { message: "The toys are the {toys}." }
-}
-
-// The form is checked before the name, so that a line with no BIRD is told what to type.
-fn give_coax(edit house: House, operands: Str) -> Reply {
-  (digits, said) = first_word(first_word(operands).1)
-  if said.is_empty() or not digits.bytes.all(byte => byte.is_digit()) { fail usage(:coax) }
-
-  give_order(edit house, :coax, operands, (bird, _) => {
-    :coax(read_stray(bird, digits), phrase.parse(said))
-  })
 }
 
 fn read_stray(bird: Bird, digits: Str) -> Phrase {
