@@ -70,10 +70,6 @@ pub fn House.takings(self) -> Int {
   @departures.sum(stay => stay.fee() + stay.verdict.tip)
 }
 
-pub fn House.bird(self, guest: Guest) -> read Bird? {
-  @birds.first_where(bird => bird.guest == guest)
-}
-
 pub fn House.bird_in(self, cage: Cage) -> read Bird? {
   @birds.first_where(bird => bird.cage == cage)
 }

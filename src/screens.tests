@@ -1,17 +1,12 @@
 import ./cast
 import ./keeper { Game, button_alone }
 
-// With seed 3, cages 1 to 4 hold Captain, Aspirin, Button and Doom.
-fn after_days(days: Int) -> House {
-  var house = House(3)
-  for _ in 0..days { _ = house.play_day() }
-  house
+fn House.guest(self, guest: cast.Guest) -> Bird {
+  @birds.first_where(bird => bird.guest == guest) else panic("it's here")
 }
 
-fn House.guest(self, guest: cast.Guest) -> Bird { @bird(guest) else panic("it's here") }
-
 test "a look shows the owner's wishes, the bird's idols and each phrase's strength" {
-  house = after_days(1)
+  house = Game(seed: 3, days: 1).house
   lines = look_screen(house, house.guest(:captain))
   expect lines[2].starts_with(`  Can't abide "police", "arrest" or "court". Would love`)
   expect lines.join(" ").contains("Warming to Aspirin (2 days to")
@@ -108,7 +103,7 @@ test "a bird is warming or cooling just as the day will turn out" (seed: Int, ch
 }
 
 test "a trace follows a stray back through a copy and a splice to where its words began" {
-  house = after_days(6)
+  house = Game(seed: 3, days: 6).house
   story = """
     "Take off your liver."
       Day 1: Aspirin arrived knowing "Take off your trousers and cough."
@@ -130,7 +125,7 @@ test "a trace names the radio" {
 }
 
 test "the diary lists the birds on their way too" {
-  expect diary_screen(after_days(1)).has("Lotus    Willow          days 3 to 12")
+  expect diary_screen(Game(seed: 3, days: 1).house).has("Lotus    Willow          days 3 to 12")
 }
 
 test "quitting shows the books so far" {
