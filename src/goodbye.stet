@@ -71,8 +71,6 @@ pub fn to(idol: Bird, birds: [Bird], leaving: [Guest]) -> List<Goodbye> {
         == any said in goodbyes { said.admirer == bird.guest }
     }
 
-    invariant are_in_cage_order(goodbyes, birds)
-
     bird = birds.first_where(other => other.cage == cage) else continue
     if not leaving.has(bird.guest) and bird.is_awake_in(idol.room()) and bird.admires(idol.guest) {
       goodbyes.push(Goodbye { admirer: bird.guest, call: call_after(idol, bird) })

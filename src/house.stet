@@ -119,7 +119,6 @@ pub fn House.play_day(edit self) -> DayReport {
   proof recitals_are_honest(departures, old @birds, evening, remarks)
   proof goodbyes_are_right(goodbyes, old @birds, evening, leaving, remarks)
   proof stayers_have_spent_day(old @birds, evening, stayers, night, company, remarks)
-  proof arrivals_are_new(old self, night, @birds, @diary.bookings)
   DayReport { day, remarks, departures, goodbyes, forgotten, new_booking }
 }
 

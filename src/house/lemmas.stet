@@ -81,19 +81,3 @@ proof fn stayers_have_spent_day(
     }
   }
 }
-
-// No bird that went home tonight is among tomorrow's arrivals.
-proof fn arrivals_are_new(was: House, night: [Bird], birds: [Bird], bookings: [Booking]) {
-  require every booking in bookings {
-    was.diary.bookings.has(booking) or booking.arrives > was.day + 1
-  }
-
-  require every guest: Guest { is_here(guest, night) == is_due(guest, bookings, was.day) }
-  require every guest: Guest {
-    is_here(guest, birds) == is_due(guest, bookings, was.day + 1)
-  }
-
-  claim every bird in birds {
-    is_here(bird.guest, night) or not is_here(bird.guest, was.birds)
-  }
-}

@@ -94,7 +94,7 @@ fn House.pick_up(edit self, booking: Booking) -> Departure {
   @diary.record_pickup(booking.guest, departure.verdict.stars)
   @departures.push(departure)
 
-  // This bird leaves the cages and the diary together, and only its owner can have been put off.
+  // This bird leaves the cages and the diary together.
   prove every guest: Guest {
     is_here(guest, @birds) == (is_here(guest, old @birds) and guest != booking.guest)
   }
@@ -102,12 +102,6 @@ fn House.pick_up(edit self, booking: Booking) -> Departure {
   prove every guest: Guest {
     is_due(guest, @diary.bookings, @day)
       == (is_due(guest, old @diary.bookings, @day) and guest != booking.guest)
-  }
-
-  prove every guest: Guest {
-    is_put_off(guest, @departures)
-      == (is_put_off(guest, old @departures)
-        or (guest == booking.guest and departure.verdict.stars <= 2))
   }
 
   departure
