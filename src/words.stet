@@ -162,10 +162,13 @@ fn is_emoji(character: Str) -> Bool {
 
 data CodeRange { first: Int, last: Int }
 
-// These are in rising order.
-const emoji_ranges: List<CodeRange> = (unicode.property_ranges("Emoji")
-    else panic("Unicode lists emoji")).chunks(2)
-  .map(ends => CodeRange { first: ends[0], last: ends[1] })
+const emoji_ranges: List<CodeRange> = ranges_with("Emoji")
+
+// Unicode gives the first and last code point of each range in one flat list, in rising order.
+fn ranges_with(property: Str) -> List<CodeRange> {
+  ends = unicode.property_ranges(property) else panic("Unicode has this property")
+  ends.chunks(2).map(pair => CodeRange { first: pair[0], last: pair[1] })
+}
 
 fn is_listed_as_emoji(c: Char) -> Bool {
   at = emoji_ranges.partition_point(range => range.last < Int(c))
